@@ -1,0 +1,23 @@
+# Notes
+
+## Open questions about the spec
+- **What is "the prescribed order"?** The spec doesn't give it. The care fee is reduced first, then
+  meals, then rent, each as far as zero. Some municipalities never reduce rent, and there the real
+  bill of a resident who can't afford it will be higher than ours.
+- **Which income calculations are "permitted"?** We allow the resident's own income for everyone,
+  and half of the couple's joint income for spouses only, since cohabitants have no duty to support
+  each other. A cohabitant at home is protected just as a spouse is.
+- **What does a day away take off?** We take that day's share of the calendar month off meals and
+  care, after all other reductions, from the first day and whatever the reason. Rent is still due.
+  Municipalities differ: some count thirtieths, or have waiting days. A resident whose meals were
+  already reduced gets less back for buying food while away, and can enter that as an extra cost.
+
+## Rules that must always hold
+1. My care fee is never above the ceiling, or above what's left of my income after the protected
+   amounts, rent and meals. No charge is ever negative.
+2. The bill never eats into my personal allowance or my other protected costs.
+3. The bill never takes money that my partner at home needs to live on.
+4. As a couple, we get the permitted income calculation that costs us least.
+5. The listed charges less the listed reductions are the amount due, to the krona.
+6. Days away never cost me more, and I pay for no meals or care in a month that I'm wholly away.
+7. The statement tells me truly whether the price, the ceiling or my means determined the fee.
