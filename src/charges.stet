@@ -1,0 +1,27 @@
+// The three charges on a bill, and the ways in which they're reduced.
+
+// Whole kronor for one month. Fifteen digits keep every sum exact, and aren't a rule about fees.
+pub type Kronor = Int where 0 <= it <= 999_999_999_999_999
+
+pub data Charges { rent: Kronor, meals: Kronor, care: Kronor }
+
+pub fn Charges.total(self) -> Int { @rent + @meals + @care }
+
+// The ceiling covers the care fee only.
+pub fn Charges.under_ceiling(self, ceiling: Kronor) -> Charges {
+  Charges { ..self, care: min(@care, ceiling) }
+}
+
+// Reduces care, then meals, then rent, until the total can be paid from `available`.
+pub fn Charges.within_means(self, available: Kronor) -> Charges {
+  claim result.total() == min(@total(), available)
+  claim result.rent <= @rent and result.meals <= @meals and result.care <= @care
+
+  // A charge is reduced only when those before it in the order are gone.
+  claim if result.meals < @meals { result.care == 0 }
+  claim if result.rent < @rent { result.meals == 0 and result.care == 0 }
+
+  rent = min(@rent, available)
+  meals = min(@meals, available - rent)
+  Charges { rent, meals, care: min(@care, available - rent - meals) }
+}

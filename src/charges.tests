@@ -1,0 +1,14 @@
+const prices = Charges { rent: 7000, meals: 4000, care: 3000 }
+
+test "the ceiling limits care and nothing else" {
+  expect prices.under_ceiling(2660) == Charges { rent: 7000, meals: 4000, care: 2660 }
+  expect prices.under_ceiling(3001) == prices
+}
+
+test "care is reduced first, then meals, then rent" {
+  expect prices.within_means(14_000) == prices
+  expect prices.within_means(13_999) == Charges { rent: 7000, meals: 4000, care: 2999 }
+  expect prices.within_means(10_999) == Charges { rent: 7000, meals: 3999, care: 0 }
+  expect prices.within_means(6999) == Charges { rent: 6999, meals: 0, care: 0 }
+  expect prices.within_means(0) == Charges { rent: 0, meals: 0, care: 0 }
+}
