@@ -1,0 +1,23 @@
+// What a resident or a relative enters. Every amount is for one month.
+import ./charges { Charges, Kronor }
+
+pub data Facts { resident: Resident, rates: Rates }
+
+pub data Resident {
+  income: Kronor,  // After tax, and including any housing supplement.
+  rent: Kronor,
+  former_home_cost: Kronor = 0,  // A home that's still paid for after the move.
+  extra_costs: Kronor = 0,  // Lasting costs that the municipality accepts, such as a trustee's fee.
+}
+
+// The municipality's rates.
+pub data Rates {
+  meals_price: Kronor,
+  care_price: Kronor,
+  care_ceiling: Kronor,
+  personal_allowance: Kronor,  // What a resident keeps after paying for rent, meals and care.
+}
+
+pub fn Facts.prices(self) -> Charges {
+  Charges { rent: @resident.rent, meals: @rates.meals_price, care: @rates.care_price }
+}

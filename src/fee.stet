@@ -1,0 +1,65 @@
+// The library's entry point: `calculate` turns a resident's facts into the month's statement.
+import ./charges { Charges, Kronor }
+import ./facts { Facts }
+import ./means { Means }
+
+pub type Item = rent | meals | care
+pub type Reason = ceiling | means
+pub data Charge { item: Item, amount: Kronor }
+pub data Reduction { item: Item, reason: Reason, amount: Kronor }
+
+// The last limit that lowered the fee, or the price if none did.
+pub type Determiner = price | ceiling | means
+
+pub type Statement {
+  pub readonly charges: List<Charge>,        // At full price.
+  pub readonly reductions: List<Reduction>,  // In the order that they're made.
+  pub readonly due: Charges,                 // What's left of each charge.
+  pub readonly amount_due: Int,
+  pub readonly determined_by: Determiner,
+  pub readonly means: Means,
+  pub readonly available_for_care: Kronor,  // After the protected amounts, rent and meals.
+}
+  claim @charges.sum(line => line.amount) - @reductions.sum(line => line.amount) == @amount_due
+  claim @amount_due == @due.rent + @due.meals + @due.care
+
+pub fn calculate(facts: Facts) -> Statement {
+  assessed = means.assess(facts)
+  prices = facts.prices()
+  capped = prices.under_ceiling(facts.rates.care_ceiling)
+  due = capped.within_means(assessed.available())
+
+  Statement {
+    charges: [
+      Charge { item: :rent, amount: prices.rent },
+      Charge { item: :meals, amount: prices.meals },
+      Charge { item: :care, amount: prices.care },
+    ],
+    reductions: reductions(:ceiling, prices, capped) + reductions(:means, capped, due),
+    due,
+    amount_due: due.total(),
+    determined_by: if due != capped {
+      :means
+    } else if capped != prices {
+      :ceiling
+    } else {
+      :price
+    },
+    means: assessed,
+    available_for_care: max(assessed.available() - prices.rent - prices.meals, 0),
+  }
+}
+
+// Lists what one step took off each charge, leaving out those that it didn't change.
+fn reductions(reason: Reason, before: Charges, after: Charges) -> List<Reduction> {
+  proved require after.rent <= before.rent, after.meals <= before.meals, after.care <= before.care
+  claim result.sum(line => line.amount) == before.total() - after.total()
+
+  lines = [
+    Reduction { item: :care, reason, amount: before.care - after.care },
+    Reduction { item: :meals, reason, amount: before.meals - after.meals },
+    Reduction { item: :rent, reason, amount: before.rent - after.rent },
+  ]
+
+  lines.filter(line => line.amount > 0)
+}

@@ -1,0 +1,53 @@
+import ./facts { Rates, Resident }
+
+const rates = Rates {
+  meals_price: 4000,
+  care_price: 3000,
+  care_ceiling: 2660,
+  personal_allowance: 5000,
+}
+
+// Rent and meals come to 11,000, so with the allowance, care starts at an income of 16,000.
+fn single(income: Kronor) -> Facts { Facts { resident: Resident { income, rent: 7000 }, rates } }
+
+test "a price that's no higher than the ceiling determines the fee" {
+  care_price: Kronor = each(0, 2000, 2660)
+  statement = calculate(Facts { ..single(30_000), rates: Rates { ..rates, care_price } })
+  expect statement.determined_by == :price
+  expect statement.reductions.is_empty()
+  expect statement.amount_due == 11_000 + care_price
+}
+
+test "the ceiling determines the fee of a resident who can just afford it" {
+  statement = calculate(single(18_660))
+  expect statement.determined_by == :ceiling
+  expect statement.reductions == [Reduction { item: :care, reason: :ceiling, amount: 340 }]
+  expect statement.amount_due == 13_660
+}
+
+test "with one krona less, the means determine it" {
+  statement = calculate(single(18_659))
+  expect statement.determined_by == :means
+  expect statement.available_for_care == 2659
+  expect statement.due == Charges { rent: 7000, meals: 4000, care: 2659 }
+}
+
+test "reductions are listed in the order that they're made" {
+  statement = calculate(single(11_500))
+  expect statement.reductions == [
+    Reduction { item: :care, reason: :ceiling, amount: 340 },
+    Reduction { item: :care, reason: :means, amount: 2660 },
+    Reduction { item: :meals, reason: :means, amount: 4000 },
+    Reduction { item: :rent, reason: :means, amount: 500 },
+  ]
+  expect statement.amount_due == 6500
+}
+
+test "nothing is due from an income that doesn't exceed the allowance" {
+  expect calculate(single(each(0, 4999, 5000))).amount_due == 0
+}
+
+test "a former home and extra costs are protected" {
+  resident = Resident { income: 20_000, rent: 7000, former_home_cost: 2500, extra_costs: 600 }
+  expect calculate(Facts { resident, rates }).due.care == 900
+}
