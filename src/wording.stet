@@ -1,0 +1,73 @@
+// Puts a statement into plain words, for the resident to read.
+import unicode
+import ./fee { Determiner, Item, Reason, Statement }
+
+type Row = List<Text>
+
+pub fn render(statement: Statement) -> Text {
+  rows = bill_rows(statement) + [Row()] + means_rows(statement)
+  "Care home fee\n\n{unicode.format_table(rows, [:left, :right])}\n"
+    + "{explanation(statement.determined_by)}\n"
+}
+
+fn bill_rows(statement: Statement) -> List<Row> {
+  var rows: List<Row> = [["Charges"]]
+  for line in statement.charges { rows.push(["  {item_name(line.item)}", kronor(line.amount)]) }
+
+  if not statement.reductions.is_empty() { rows.push(["Reductions"]) }
+  for line in statement.reductions {
+    rows.push(deduction("{item_name(line.item)}, {reason_words(line.reason)}", line.amount))
+  }
+
+  rows.push(["Amount due", kronor(statement.amount_due)])
+  rows
+}
+
+fn means_rows(statement: Statement) -> List<Row> {
+  means = statement.means
+  var rows: List<Row> = [["Your means"], ["  Your income", kronor(means.income)]]
+  protected = [
+    ("Personal allowance", means.personal_allowance),
+    ("Your former home", means.former_home_cost),
+    ("Your extra costs", means.extra_costs),
+  ]
+
+  for (label, amount) in protected {
+    if amount > 0 { rows.push(deduction(label, amount)) }
+  }
+
+  rows.push(remainder("Left for rent, meals and care", means.available()))
+  for line in statement.charges {
+    if line.item != :care { rows.push(deduction(item_name(line.item), line.amount)) }
+  }
+
+  rows.push(remainder("Left for care", statement.available_for_care))
+  rows
+}
+
+fn deduction(label: Str, amount: Int) -> Row { ["  {label}", kronor(-amount)] }
+
+// A remainder stops at zero, where a figure would look like a mistake in the subtraction.
+fn remainder(label: Str, amount: Int) -> Row {
+  [label, if amount == 0 { "nothing" } else { kronor(amount) }]
+}
+
+// A comma is the decimal sign in Sweden, so thousands are set apart by spaces.
+fn kronor(amount: Int) -> Text { amount.with_commas().replace(",", " ") + " kr" }
+
+table item_name(item: Item) -> Str {
+  :rent  => "Rent"
+  :meals => "Meals"
+  :care  => "Care"
+}
+
+table reason_words(reason: Reason) -> Str {
+  :ceiling => "above the ceiling"
+  :means   => "beyond your means"
+}
+
+table explanation(determiner: Determiner) -> Str {
+  :price   => "The price determined the fee: it is within the ceiling and your means."
+  :ceiling => "The ceiling determined the fee: the price of care is above it."
+  :means   => "Your means determined the fee: it was reduced to what you can pay."
+}

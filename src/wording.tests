@@ -1,0 +1,58 @@
+import ./charges { Kronor }
+import ./facts { Facts, Rates, Resident }
+
+fn single(income: Kronor, care_price: Kronor = 3000) -> Facts {
+  Facts {
+    resident: Resident { income, rent: 7000 },
+    rates: Rates { meals_price: 4000, care_price, care_ceiling: 2660, personal_allowance: 5000 },
+  }
+}
+
+fn text_for(facts: Facts) -> Text { render(fee.calculate(facts)) }
+
+test "a statement shows the bill, the means and what determined the fee" {
+  expect text_for(single(15_000)) == """
+    Care home fee
+
+    Charges
+      Rent                          7 000 kr
+      Meals                         4 000 kr
+      Care                          3 000 kr
+    Reductions
+      Care, above the ceiling        -340 kr
+      Care, beyond your means      -2 660 kr
+      Meals, beyond your means     -1 000 kr
+    Amount due                     10 000 kr
+
+    Your means
+      Your income                  15 000 kr
+      Personal allowance           -5 000 kr
+    Left for rent, meals and care  10 000 kr
+      Rent                         -7 000 kr
+      Meals                        -4 000 kr
+    Left for care                    nothing
+
+    Your means determined the fee: it was reduced to what you can pay.
+
+    """
+}
+
+test "the price and the ceiling are named when they determine the fee" {
+  expect text_for(single(30_000)).contains("The ceiling determined the fee")
+  expect text_for(single(30_000, care_price: 2000)).contains("The price determined the fee")
+  expect not text_for(single(30_000, care_price: 2000)).contains("Reductions")
+}
+
+fn printed_amount(line: Str) -> Int? {
+  (_, figure) = (try line.strip_suffix(" kr")).cut_text("  ")
+  (try figure).chars.filter(c => c.is_digit() or c == '-').map(c => "{c}").join("").to_int()
+}
+
+test "the printed lines add up to the printed amount due" (facts: Facts) {
+  text = text_for(facts)
+  lines = text.lines()
+  last = lines.find_where(line => line.starts_with("Amount due")) else panic("there's a total")
+  total = lines[..last].filter_map(line => printed_amount(line)).sum()
+  expect printed_amount(lines[last]) == total
+  expect total == fee.calculate(facts).amount_due
+}
