@@ -1,4 +1,5 @@
 // What a resident or a relative enters. Every amount is for one month.
+import json { Json }
 import ./charges { Charges, Kronor }
 
 pub data Facts { resident: Resident, rates: Rates }
@@ -17,6 +18,11 @@ pub data Rates {
   care_ceiling: Kronor,
   personal_allowance: Kronor,  // What a resident keeps after paying for rent, meals and care.
 }
+
+pub Facts is Json
+
+// Unknown names are refused, since a misspelled cost would otherwise go unprotected.
+pub fn from_json(source: [u8]) -> Facts { json.decode_strict<Facts>(source) }
 
 pub fn Facts.prices(self) -> Charges {
   Charges { rent: @resident.rent, meals: @rates.meals_price, care: @rates.care_price }

@@ -1,5 +1,6 @@
 // Puts a statement into plain words, for the resident to read.
 import unicode
+import ./charges { Kronor }
 import ./fee { Determiner, Item, Reason, Statement }
 
 type Row = List<Text>
@@ -45,7 +46,7 @@ fn means_rows(statement: Statement) -> List<Row> {
   rows
 }
 
-fn deduction(label: Str, amount: Int) -> Row { ["  {label}", kronor(-amount)] }
+fn deduction(label: Str, amount: Kronor) -> Row { ["  {label}", kronor(-amount)] }
 
 // A remainder stops at zero, where a figure would look like a mistake in the subtraction.
 fn remainder(label: Str, amount: Int) -> Row {

@@ -1,4 +1,3 @@
-import ./charges { Kronor }
 import ./facts { Facts, Rates, Resident }
 
 fn single(income: Kronor, care_price: Kronor = 3000) -> Facts {
