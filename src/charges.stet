@@ -25,3 +25,12 @@ pub fn Charges.within_means(self, available: Kronor) -> Charges {
   meals = min(@meals, available - rent)
   Charges { rent, meals, care: min(@care, available - rent - meals) }
 }
+
+// Meals and care are paid for the days spent in the care home, and rent for the whole month.
+pub fn Charges.less_days_away(self, days_away: Int, days: Int) -> Charges {
+  proved require 0 <= days_away <= days, 1 <= days <= 31
+
+  // Rounding down gives the part of a krona to the resident.
+  days_present = days - days_away
+  Charges { rent: @rent, meals: @meals * days_present / days, care: @care * days_present / days }
+}

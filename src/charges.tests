@@ -12,3 +12,10 @@ test "care is reduced first, then meals, then rent" {
   expect prices.within_means(6999) == Charges { rent: 6999, meals: 0, care: 0 }
   expect prices.within_means(0) == Charges { rent: 0, meals: 0, care: 0 }
 }
+
+test "days away take their share off meals and care, rounded in the resident's favor" {
+  expect prices.less_days_away(0, 31) == prices
+  expect prices.less_days_away(1, 31) == Charges { rent: 7000, meals: 3870, care: 2903 }
+  expect prices.less_days_away(15, 30) == Charges { rent: 7000, meals: 2000, care: 1500 }
+  expect prices.less_days_away(28, 28) == Charges { rent: 7000, meals: 0, care: 0 }
+}

@@ -1,8 +1,13 @@
 // What a resident or a relative enters. Every amount is for one month.
 import json { Json }
+import time
 import ./charges { Charges, Kronor }
 
-pub data Facts { resident: Resident, rates: Rates }
+pub data Facts { period: Period, resident: Resident, rates: Rates }
+
+pub data Period { month: time.YearMonth, days_away: Int = 0 }
+  where 0 <= days_away <= time.days_in_month(month.year, month.month),
+    "days_away must be from 0 to the number of days in the month"
 
 pub data Resident {
   income: Kronor,  // After tax, and including any housing supplement.
@@ -27,3 +32,5 @@ pub fn from_json(source: [u8]) -> Facts { json.decode_strict<Facts>(source) }
 pub fn Facts.prices(self) -> Charges {
   Charges { rent: @resident.rent, meals: @rates.meals_price, care: @rates.care_price }
 }
+
+pub fn Period.days(self) -> Int { time.days_in_month(@month.year, @month.month) }

@@ -1,17 +1,18 @@
 // The library's entry point: `calculate` turns a resident's facts into the month's statement.
 import ./charges { Charges, Kronor }
-import ./facts { Facts }
+import ./facts { Facts, Period }
 import ./means { Means }
 
 pub type Item = rent | meals | care
-pub type Reason = ceiling | means
+pub type Reason = ceiling | means | days_away
 pub data Charge { item: Item, amount: Kronor }
 pub data Reduction { item: Item, reason: Reason, amount: Kronor }
 
-// The last limit that lowered the fee, or the price if none did.
+// The last limit that lowered the full month's fee, or the price if none did.
 pub type Determiner = price | ceiling | means
 
 pub type Statement {
+  pub readonly period: Period,
   pub readonly charges: List<Charge>,        // At full price.
   pub readonly reductions: List<Reduction>,  // In the order that they're made.
   pub readonly due: Charges,                 // What's left of each charge.
@@ -27,27 +28,31 @@ pub fn calculate(facts: Facts) -> Statement {
   assessed = means.assess(facts)
   prices = facts.prices()
   capped = prices.under_ceiling(facts.rates.care_ceiling)
-  due = capped.within_means(assessed.available())
+  affordable = capped.within_means(assessed.available())
+
+  // This comes last, or a resident of small means would get nothing back for the days away.
+  due = affordable.less_days_away(facts.period.days_away, facts.period.days())
 
   Statement {
+    period: facts.period,
     charges: [
       Charge { item: :rent, amount: prices.rent },
       Charge { item: :meals, amount: prices.meals },
       Charge { item: :care, amount: prices.care },
     ],
-    reductions: reductions(:ceiling, prices, capped) + reductions(:means, capped, due),
+    reductions: reductions(:ceiling, prices, capped)
+      + reductions(:means, capped, affordable)
+      + reductions(:days_away, affordable, due),
     due,
     amount_due: due.total(),
-    determined_by: if due != capped {
-      :means
-    } else if capped != prices {
-      :ceiling
-    } else {
-      :price
-    },
+    determined_by: determiner(prices, capped, affordable),
     means: assessed,
     available_for_care: max(assessed.available() - prices.rent - prices.meals, 0),
   }
+}
+
+fn determiner(prices: Charges, capped: Charges, affordable: Charges) -> Determiner {
+  if affordable != capped { :means } else if capped != prices { :ceiling } else { :price }
 }
 
 // Lists what one step took off each charge, leaving out those that it didn't change.

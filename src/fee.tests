@@ -1,4 +1,7 @@
+import time
 import ./facts { Rates, Resident }
+
+const period = Period { month: time.YearMonth { year: 2027, month: 4 } }
 
 const rates = Rates {
   meals_price: 4000,
@@ -8,7 +11,9 @@ const rates = Rates {
 }
 
 // Rent and meals come to 11,000, so with the allowance, care starts at an income of 16,000.
-fn single(income: Kronor) -> Facts { Facts { resident: Resident { income, rent: 7000 }, rates } }
+fn single(income: Kronor) -> Facts {
+  Facts { period, resident: Resident { income, rent: 7000 }, rates }
+}
 
 test "a price that's no higher than the ceiling determines the fee" {
   care_price: Kronor = each(0, 2000, 2660)
@@ -49,5 +54,21 @@ test "nothing is due from an income that doesn't exceed the allowance" {
 
 test "a former home and extra costs are protected" {
   resident = Resident { income: 20_000, rent: 7000, former_home_cost: 2500, extra_costs: 600 }
-  expect calculate(Facts { resident, rates }).due.care == 900
+  expect calculate(Facts { period, resident, rates }).due.care == 900
+}
+
+test "days away are taken off the fee that the means allow" {
+  statement = calculate(Facts { ..single(17_500), period: Period { ..period, days_away: 10 } })
+  expect statement.determined_by == :means
+  expect statement.reductions.last_items(2) == [
+    Reduction { item: :care, reason: :days_away, amount: 500 },
+    Reduction { item: :meals, reason: :days_away, amount: 1334 },
+  ]
+  expect statement.due == Charges { rent: 7000, meals: 2666, care: 1000 }
+}
+
+test "28 days are the whole of February, except in a leap year" {
+  (year, meals) = each((2027, 0), (2028, 137), (2100, 0), (2400, 137))
+  february = Period { month: time.YearMonth { year, month: 2 }, days_away: 28 }
+  expect calculate(Facts { ..single(30_000), period: february }).due.meals == meals
 }

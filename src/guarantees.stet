@@ -1,5 +1,6 @@
 // What a family can rely on, proved for every input. These are stated on the facts as they were
 // entered, and share no helper with the calculation, so that one slip can't change both.
+import time
 import ./facts { Facts }
 import ./fee { calculate }
 
@@ -29,10 +30,13 @@ pub proof fn resident_keeps_enough(facts: Facts) {
 
 // Without this, a bill of zero would meet every limit.
 pub proof fn nothing_is_waived_needlessly(facts: Facts) {
+  require facts.period.days_away == 0
   claim calculate(facts).amount_due == min(cost_with_ceiling(facts), spare_income(facts))
 }
 
 pub proof fn care_is_reduced_first_and_rent_last(facts: Facts) {
+  require facts.period.days_away == 0
+
   spec due = calculate(facts).due
   claim if due.meals < facts.rates.meals_price { due.care == 0 }
   claim if due.rent < facts.resident.rent { due.meals == 0 and due.care == 0 }
@@ -45,4 +49,25 @@ pub proof fn the_determiner_is_true(facts: Facts) {
     :ceiling => can_afford and facts.rates.care_price > facts.rates.care_ceiling
     :means => not can_afford
   }
+}
+
+// This carries the rules about a month with no days away over to every other month.
+pub proof fn days_away_take_off_their_share(present: Facts, away: Facts) {
+  require present.period.days_away == 0, present.period.month == away.period.month
+  require away == Facts { ..present, period: away.period }
+
+  spec days = time.days_in_month(away.period.month.year, away.period.month.month)
+  spec days_present = days - away.period.days_away
+  spec full = calculate(present).due
+  spec due = calculate(away).due
+  claim due.rent == full.rent
+  claim due.meals == full.meals * days_present / days
+  claim due.care == full.care * days_present / days
+  claim if days_present == 0 { due.meals == 0 and due.care == 0 }
+}
+
+pub proof fn more_days_away_never_cost_more(fewer: Facts, more: Facts) {
+  require fewer.period.days_away <= more.period.days_away, fewer.period.month == more.period.month
+  require more == Facts { ..fewer, period: more.period }
+  claim calculate(more).amount_due <= calculate(fewer).amount_due
 }

@@ -3,6 +3,7 @@ import server/scenarios { CommandResult, run_command }
 
 const valid = """
   \{
+    "period": \{"month": "2027-02"},
     "resident": \{"income": 18000, "rent": 7000},
     "rates": \{
       "meals_price": 4000, "care_price": 3000, "care_ceiling": 2660, "personal_allowance": 5000
@@ -46,7 +47,16 @@ test "a mistake in the facts is named, and no statement is printed" with scenari
     expect run_changed("18000", "18000.50") == refusal(`"resident.income": must be a whole number`)
     expect run_changed(`, "rent": 7000`, "") == refusal(`"resident.rent": is needed`)
     expect run_changed(`7000`, `7000, "extra_cost": 1`)
-      == refusal(`"resident": line 2: extra_cost isn't allowed here. Did you mean extra_costs?`)
+      == refusal(`"resident": line 3: extra_cost isn't allowed here. Did you mean extra_costs?`)
+  })
+}
+
+test "more days away than the month has are refused" with scenarios {
+  with_tool(() => {
+    refused = refusal(`"period": days_away must be from 0 to the number of days in the month`)
+    expect run_changed(`02"`, `02", "days_away": 29`) == refused
+    expect run_changed(`02"`, `02", "days_away": -1`) == refused
+    expect run_changed(`02"`, `02", "days_away": 28`).exit_code == 0
   })
 }
 

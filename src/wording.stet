@@ -1,14 +1,22 @@
 // Puts a statement into plain words, for the resident to read.
+import time
 import unicode
 import ./charges { Kronor }
+import ./facts { Period }
 import ./fee { Determiner, Item, Reason, Statement }
 
 type Row = List<Text>
 
 pub fn render(statement: Statement) -> Text {
   rows = bill_rows(statement) + [Row()] + means_rows(statement)
-  "Care home fee\n\n{unicode.format_table(rows, [:left, :right])}\n"
+  "{heading(statement.period)}\n\n{unicode.format_table(rows, [:left, :right])}\n"
     + "{explanation(statement.determined_by)}\n"
+}
+
+fn heading(period: Period) -> Text {
+  title = "Care home fee for {time.month_names[period.month.month - 1]} {period.month.year}"
+  if period.days_away == 0 { return title }
+  "{title}, with {period.days_away} of {period.days()} days away"
 }
 
 fn bill_rows(statement: Statement) -> List<Row> {
@@ -63,8 +71,9 @@ table item_name(item: Item) -> Str {
 }
 
 table reason_words(reason: Reason) -> Str {
-  :ceiling => "above the ceiling"
-  :means   => "beyond your means"
+  :ceiling   => "above the ceiling"
+  :means     => "beyond your means"
+  :days_away => "days away"
 }
 
 table explanation(determiner: Determiner) -> Str {

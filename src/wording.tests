@@ -1,7 +1,10 @@
 import ./facts { Facts, Rates, Resident }
 
+const month = time.YearMonth { year: 2027, month: 1 }
+
 fn single(income: Kronor, care_price: Kronor = 3000) -> Facts {
   Facts {
+    period: Period { month },
     resident: Resident { income, rent: 7000 },
     rates: Rates { meals_price: 4000, care_price, care_ceiling: 2660, personal_allowance: 5000 },
   }
@@ -11,7 +14,7 @@ fn text_for(facts: Facts) -> Text { render(fee.calculate(facts)) }
 
 test "a statement shows the bill, the means and what determined the fee" {
   expect text_for(single(15_000)) == """
-    Care home fee
+    Care home fee for January 2027
 
     Charges
       Rent                          7 000 kr
@@ -40,6 +43,13 @@ test "the price and the ceiling are named when they determine the fee" {
   expect text_for(single(30_000)).contains("The ceiling determined the fee")
   expect text_for(single(30_000, care_price: 2000)).contains("The price determined the fee")
   expect not text_for(single(30_000, care_price: 2000)).contains("Reductions")
+}
+
+test "days away are shown in the heading and as reductions" {
+  text = text_for(Facts { ..single(30_000), period: Period { month, days_away: 3 } })
+  expect text.starts_with("Care home fee for January 2027, with 3 of 31 days away\n")
+  expect text.contains("  Care, days away                -258 kr\n")
+  expect text.contains("  Meals, days away               -388 kr\n")
 }
 
 fn printed_amount(line: Str) -> Int? {

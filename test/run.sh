@@ -22,6 +22,7 @@ expect_text() {
 most=999999999999999
 cat > largest.json <<END
 {
+  "period": {"month": "9999-12"},
   "resident": {"income": $most, "rent": $most},
   "rates": {
     "meals_price": $most, "care_price": $most, "care_ceiling": $most, "personal_allowance": 1
