@@ -3,7 +3,7 @@ import json { Json }
 import time
 import ./charges { Charges, Kronor }
 
-pub data Facts { period: Period, resident: Resident, rates: Rates }
+pub data Facts { period: Period, resident: Resident, partner: Partner? = none, rates: Rates }
 
 pub data Period { month: time.YearMonth, days_away: Int = 0 }
   where 0 <= days_away <= time.days_in_month(month.year, month.month),
@@ -16,12 +16,22 @@ pub data Resident {
   extra_costs: Kronor = 0,  // Lasting costs that the municipality accepts, such as a trustee's fee.
 }
 
+pub data Partner {
+  income: Kronor,  // After tax, and including any housing supplement.
+  lives: Residence,
+}
+
+// A partner in a care home has a fee and an allowance of their own, on a separate statement.
+pub type Residence = at_home(Home) | in_care
+pub data Home { housing_cost: Kronor, extra_costs: Kronor = 0 }
+
 // The municipality's rates.
 pub data Rates {
   meals_price: Kronor,
   care_price: Kronor,
   care_ceiling: Kronor,
   personal_allowance: Kronor,  // What a resident keeps after paying for rent, meals and care.
+  partner_allowance: Kronor,   // What a partner at home keeps after paying for housing.
 }
 
 pub Facts is Json

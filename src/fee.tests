@@ -1,5 +1,5 @@
 import time
-import ./facts { Rates, Resident }
+import ./facts { Home, Partner, Rates, Resident }
 
 const period = Period { month: time.YearMonth { year: 2027, month: 4 } }
 
@@ -8,6 +8,7 @@ const rates = Rates {
   care_price: 3000,
   care_ceiling: 2660,
   personal_allowance: 5000,
+  partner_allowance: 7300,
 }
 
 // Rent and meals come to 11,000, so with the allowance, care starts at an income of 16,000.
@@ -71,4 +72,20 @@ test "28 days are the whole of February, except in a leap year" {
   (year, meals) = each((2027, 0), (2028, 137), (2100, 0), (2400, 137))
   february = Period { month: time.YearMonth { year, month: 2 }, days_away: 28 }
   expect calculate(Facts { ..single(30_000), period: february }).due.meals == meals
+}
+
+// This partner needs 13,300.
+fn partner_at_home(income: Kronor) -> Partner {
+  Partner { income, lives: :at_home(Home { housing_cost: 6000 }) }
+}
+
+test "what a partner at home lacks is set aside before any charge" {
+  (income, amount_due) = each((13_300, 13_000), (13_299, 12_999), (9000, 8700), (0, 0))
+  facts = Facts { ..single(18_000), partner: partner_at_home(income) }
+  expect calculate(facts).amount_due == amount_due
+}
+
+test "nothing is set aside for a partner in a care home" {
+  facts = Facts { ..single(18_000), partner: Partner { income: 0, lives: :in_care } }
+  expect calculate(facts).amount_due == 13_000
 }

@@ -1,14 +1,26 @@
 // What a family can rely on, proved for every input. These are stated on the facts as they were
 // entered, and share no helper with the calculation, so that one slip can't change both.
 import time
-import ./facts { Facts }
+import ./facts { Facts, Home }
 import ./fee { calculate }
 
 spec fn resident_needs(facts: Facts) -> Int {
   facts.rates.personal_allowance + facts.resident.former_home_cost + facts.resident.extra_costs
 }
 
-spec fn spare_income(facts: Facts) -> Int { max(facts.resident.income - resident_needs(facts), 0) }
+spec fn partner_needs(facts: Facts, home: Home) -> Int {
+  facts.rates.partner_allowance + home.housing_cost + home.extra_costs
+}
+
+spec fn spare_income(facts: Facts) -> Int {
+  support = if facts.partner is some(partner) and partner.lives is :at_home(home) {
+    max(partner_needs(facts, home) - partner.income, 0)
+  } else {
+    0
+  }
+
+  max(facts.resident.income - resident_needs(facts) - support, 0)
+}
 
 spec fn rent_and_meals(facts: Facts) -> Int { facts.resident.rent + facts.rates.meals_price }
 
@@ -26,6 +38,15 @@ pub proof fn care_fee_is_limited(facts: Facts) {
 pub proof fn resident_keeps_enough(facts: Facts) {
   spec paid = calculate(facts).amount_due
   claim paid == 0 or facts.resident.income - paid >= resident_needs(facts)
+}
+
+// After the bill, the couple's real incomes still cover what both of them need.
+pub proof fn partner_at_home_keeps_enough(facts: Facts) {
+  spec paid = calculate(facts).amount_due
+  claim if paid > 0 and facts.partner is some(partner) and partner.lives is :at_home(home) {
+    facts.resident.income + partner.income - paid
+      >= resident_needs(facts) + partner_needs(facts, home)
+  }
 }
 
 // Without this, a bill of zero would meet every limit.

@@ -6,7 +6,8 @@ const valid = """
     "period": \{"month": "2027-02"},
     "resident": \{"income": 18000, "rent": 7000},
     "rates": \{
-      "meals_price": 4000, "care_price": 3000, "care_ceiling": 2660, "personal_allowance": 5000
+      "meals_price": 4000, "care_price": 3000, "care_ceiling": 2660,
+      "personal_allowance": 5000, "partner_allowance": 7300
     }
   }
   """

@@ -1,14 +1,16 @@
 // Puts a statement into plain words, for the resident to read.
 import time
 import unicode
-import ./charges { Kronor }
 import ./facts { Period }
 import ./fee { Determiner, Item, Reason, Statement }
+import ./means { PartnerBudget }
 
 type Row = List<Text>
 
 pub fn render(statement: Statement) -> Text {
-  rows = bill_rows(statement) + [Row()] + means_rows(statement)
+  var rows = bill_rows(statement) + [Row()] + means_rows(statement)
+  if statement.means.partner_at_home is some(budget) { rows += [Row()] + partner_rows(budget) }
+
   "{heading(statement.period)}\n\n{unicode.format_table(rows, [:left, :right])}\n"
     + "{explanation(statement.determined_by)}\n"
 }
@@ -21,7 +23,7 @@ fn heading(period: Period) -> Text {
 
 fn bill_rows(statement: Statement) -> List<Row> {
   var rows: List<Row> = [["Charges"]]
-  for line in statement.charges { rows.push(["  {item_name(line.item)}", kronor(line.amount)]) }
+  for line in statement.charges { rows.push(addition(item_name(line.item), line.amount)) }
 
   if not statement.reductions.is_empty() { rows.push(["Reductions"]) }
   for line in statement.reductions {
@@ -33,19 +35,20 @@ fn bill_rows(statement: Statement) -> List<Row> {
 }
 
 fn means_rows(statement: Statement) -> List<Row> {
-  means = statement.means
-  var rows: List<Row> = [["Your means"], ["  Your income", kronor(means.income)]]
+  assessed = statement.means
+  var rows: List<Row> = [["Your means"], addition("Your income", assessed.income)]
   protected = [
-    ("Personal allowance", means.personal_allowance),
-    ("Your former home", means.former_home_cost),
-    ("Your extra costs", means.extra_costs),
+    ("Personal allowance", assessed.personal_allowance),
+    ("Your former home", assessed.former_home_cost),
+    ("Your extra costs", assessed.extra_costs),
+    ("Set aside for your partner", assessed.partner_support()),
   ]
 
   for (label, amount) in protected {
     if amount > 0 { rows.push(deduction(label, amount)) }
   }
 
-  rows.push(remainder("Left for rent, meals and care", means.available()))
+  rows.push(remainder("Left for rent, meals and care", assessed.available()))
   for line in statement.charges {
     if line.item != :care { rows.push(deduction(item_name(line.item), line.amount)) }
   }
@@ -54,7 +57,26 @@ fn means_rows(statement: Statement) -> List<Row> {
   rows
 }
 
-fn deduction(label: Str, amount: Kronor) -> Row { ["  {label}", kronor(-amount)] }
+fn partner_rows(budget: PartnerBudget) -> List<Row> {
+  var rows: List<Row> = [
+    ["Your partner at home"],
+    addition("Living allowance", budget.allowance),
+    addition("Housing", budget.housing_cost),
+  ]
+
+  if budget.extra_costs > 0 { rows.push(addition("Extra costs", budget.extra_costs)) }
+  rows.push(deduction("Their income", budget.income))
+  rows.push(remainder("Needed from your income", budget.shortfall()))
+  rows
+}
+
+fn addition(label: Str, amount: Int) -> Row { ["  {label}", kronor(amount)] }
+
+fn deduction(label: Str, amount: Int) -> Row {
+  proved require amount >= 0
+
+  addition(label, -amount)
+}
 
 // A remainder stops at zero, where a figure would look like a mistake in the subtraction.
 fn remainder(label: Str, amount: Int) -> Row {

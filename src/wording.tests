@@ -1,4 +1,5 @@
-import ./facts { Facts, Rates, Resident }
+import ./charges { Kronor }
+import ./facts { Facts, Home, Partner, Rates, Resident }
 
 const month = time.YearMonth { year: 2027, month: 1 }
 
@@ -6,7 +7,13 @@ fn single(income: Kronor, care_price: Kronor = 3000) -> Facts {
   Facts {
     period: Period { month },
     resident: Resident { income, rent: 7000 },
-    rates: Rates { meals_price: 4000, care_price, care_ceiling: 2660, personal_allowance: 5000 },
+    rates: Rates {
+      meals_price: 4000,
+      care_price,
+      care_ceiling: 2660,
+      personal_allowance: 5000,
+      partner_allowance: 7300,
+    },
   }
 }
 
@@ -50,6 +57,20 @@ test "days away are shown in the heading and as reductions" {
   expect text.starts_with("Care home fee for January 2027, with 3 of 31 days away\n")
   expect text.contains("  Care, days away                -258 kr\n")
   expect text.contains("  Meals, days away               -388 kr\n")
+}
+
+test "the amount that's set aside for a partner at home is explained" {
+  partner = Partner { income: 9000, lives: :at_home(Home { housing_cost: 6000, extra_costs: 200 }) }
+  text = text_for(Facts { ..single(22_000), partner })
+  expect text.contains("  Set aside for your partner   -4 500 kr\n")
+  expect text.contains("""
+    Your partner at home
+      Living allowance              7 300 kr
+      Housing                       6 000 kr
+      Extra costs                     200 kr
+      Their income                 -9 000 kr
+    Needed from your income         4 500 kr
+    """)
 }
 
 fn printed_amount(line: Str) -> Int? {

@@ -25,7 +25,8 @@ cat > largest.json <<END
   "period": {"month": "9999-12"},
   "resident": {"income": $most, "rent": $most},
   "rates": {
-    "meals_price": $most, "care_price": $most, "care_ceiling": $most, "personal_allowance": 1
+    "meals_price": $most, "care_price": $most, "care_ceiling": $most,
+    "personal_allowance": 1, "partner_allowance": $most
   }
 }
 END
