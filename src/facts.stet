@@ -16,7 +16,10 @@ pub data Resident {
   extra_costs: Kronor = 0,  // Lasting costs that the municipality accepts, such as a trustee's fee.
 }
 
+pub type Relation = married | cohabiting
+
 pub data Partner {
+  relation: Relation,
   income: Kronor,  // After tax, and including any housing supplement.
   lives: Residence,
 }

@@ -1,7 +1,7 @@
 // The library's entry point: `calculate` turns a resident's facts into the month's statement.
 import ./charges { Charges, Kronor }
 import ./facts { Facts, Period }
-import ./means { Means }
+import ./means { Assessment, Means }
 
 pub type Item = rent | meals | care
 pub type Reason = ceiling | means | days_away
@@ -19,19 +19,18 @@ pub type Statement {
   pub readonly amount_due: Int,
   pub readonly determined_by: Determiner,
   pub readonly means: Means,
-  pub readonly available_for_care: Kronor,  // After the protected amounts, rent and meals.
+  pub readonly available_for_care: Kronor,      // After the protected amounts, rent and meals.
+  pub readonly due_by_other_calculation: Int?,  // None unless a couple had a choice.
 }
   claim @charges.sum(line => line.amount) - @reductions.sum(line => line.amount) == @amount_due
   claim @amount_due == @due.rent + @due.meals + @due.care
 
-pub fn calculate(facts: Facts) -> Statement {
-  assessed = means.assess(facts)
-  prices = facts.prices()
-  capped = prices.under_ceiling(facts.rates.care_ceiling)
-  affordable = capped.within_means(assessed.available())
+// The charges as they stand after each step.
+data Steps { prices: Charges, capped: Charges, affordable: Charges, due: Charges }
 
-  // This comes last, or a resident of small means would get nothing back for the days away.
-  due = affordable.less_days_away(facts.period.days_away, facts.period.days())
+pub fn calculate(facts: Facts) -> Statement {
+  Assessment { used, other } = means.assess(facts)
+  Steps { prices, capped, affordable, due } = reduce(facts, used)
 
   Statement {
     period: facts.period,
@@ -46,9 +45,20 @@ pub fn calculate(facts: Facts) -> Statement {
     due,
     amount_due: due.total(),
     determined_by: determiner(prices, capped, affordable),
-    means: assessed,
-    available_for_care: max(assessed.available() - prices.rent - prices.meals, 0),
+    means: used,
+    available_for_care: max(used.available() - prices.rent - prices.meals, 0),
+    due_by_other_calculation: other.map(assessed => reduce(facts, assessed).due.total()),
   }
+}
+
+fn reduce(facts: Facts, assessed: Means) -> Steps {
+  prices = facts.prices()
+  capped = prices.under_ceiling(facts.rates.care_ceiling)
+  affordable = capped.within_means(assessed.available())
+
+  // This comes last, or a resident of small means would get nothing back for the days away.
+  due = affordable.less_days_away(facts.period.days_away, facts.period.days())
+  Steps { prices, capped, affordable, due }
 }
 
 fn determiner(prices: Charges, capped: Charges, affordable: Charges) -> Determiner {

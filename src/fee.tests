@@ -1,5 +1,5 @@
 import time
-import ./facts { Home, Partner, Rates, Resident }
+import ./facts { Home, Partner, Rates, Relation, Resident }
 
 const period = Period { month: time.YearMonth { year: 2027, month: 4 } }
 
@@ -75,17 +75,48 @@ test "28 days are the whole of February, except in a leap year" {
 }
 
 // This partner needs 13,300.
-fn partner_at_home(income: Kronor) -> Partner {
-  Partner { income, lives: :at_home(Home { housing_cost: 6000 }) }
+fn partner_at_home(relation: Relation, income: Kronor) -> Partner {
+  Partner { relation, income, lives: :at_home(Home { housing_cost: 6000 }) }
 }
 
 test "what a partner at home lacks is set aside before any charge" {
   (income, amount_due) = each((13_300, 13_000), (13_299, 12_999), (9000, 8700), (0, 0))
-  facts = Facts { ..single(18_000), partner: partner_at_home(income) }
+  facts = Facts { ..single(18_000), partner: partner_at_home(:cohabiting, income) }
   expect calculate(facts).amount_due == amount_due
 }
 
 test "nothing is set aside for a partner in a care home" {
-  facts = Facts { ..single(18_000), partner: Partner { income: 0, lives: :in_care } }
+  facts = Facts {
+    ..single(18_000),
+    partner: Partner { relation: :cohabiting, income: 0, lives: :in_care },
+  }
+
   expect calculate(facts).amount_due == 13_000
+}
+
+test "the spouse with more income is counted as having half of the joint income" {
+  statement = calculate(Facts { ..single(20_001), partner: partner_at_home(:married, 14_000) })
+  expect statement.means.calculation == :half_of_joint_income
+  expect statement.means.income == 17_000
+  expect statement.amount_due == 12_000
+  expect statement.due_by_other_calculation == 13_660
+}
+
+test "the spouse with less income, or the same, is counted on their own" {
+  spouse = partner_at_home(:married, each(17_000, 17_001, 40_000))
+  statement = calculate(Facts { ..single(17_000), partner: spouse })
+  expect statement.means.calculation == :own_income
+  expect statement.amount_due == 12_000
+}
+
+test "cohabitants can't share their incomes" {
+  statement = calculate(Facts { ..single(20_001), partner: partner_at_home(:cohabiting, 14_000) })
+  expect statement.amount_due == 13_660
+  expect statement.due_by_other_calculation is none
+}
+
+test "a spouse at home is protected when half of the joint income isn't enough for them" {
+  statement = calculate(Facts { ..single(20_000), partner: partner_at_home(:married, 4000) })
+  expect statement.amount_due == 24_000 - 13_300 - 5000
+  expect statement.due_by_other_calculation == statement.amount_due
 }

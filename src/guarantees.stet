@@ -12,14 +12,26 @@ spec fn partner_needs(facts: Facts, home: Home) -> Int {
   facts.rates.partner_allowance + home.housing_cost + home.extra_costs
 }
 
-spec fn spare_income(facts: Facts) -> Int {
+// What's left after the protected amounts, if the two are counted as having these incomes.
+spec fn spare_with(facts: Facts, resident_income: Int, partner_income: Int) -> Int {
   support = if facts.partner is some(partner) and partner.lives is :at_home(home) {
-    max(partner_needs(facts, home) - partner.income, 0)
+    max(partner_needs(facts, home) - partner_income, 0)
   } else {
     0
   }
 
-  max(facts.resident.income - resident_needs(facts) - support, 0)
+  max(resident_income - resident_needs(facts) - support, 0)
+}
+
+// The least that any permitted calculation leaves. Only spouses may share their incomes.
+spec fn spare_income(facts: Facts) -> Int {
+  partner = facts.partner else return spare_with(facts, facts.resident.income, 0)
+  own = spare_with(facts, facts.resident.income, partner.income)
+  joint = facts.resident.income + partner.income
+  match partner.relation {
+    :married => min(own, spare_with(facts, joint / 2, (joint + 1) / 2))
+    :cohabiting => own
+  }
 }
 
 spec fn rent_and_meals(facts: Facts) -> Int { facts.resident.rent + facts.rates.meals_price }
@@ -47,6 +59,19 @@ pub proof fn partner_at_home_keeps_enough(facts: Facts) {
     facts.resident.income + partner.income - paid
       >= resident_needs(facts) + partner_needs(facts, home)
   }
+}
+
+pub proof fn the_other_calculation_is_never_cheaper(facts: Facts) {
+  spec statement = calculate(facts)
+  claim (statement.due_by_other_calculation is not none)
+    == (facts.partner is some(partner) and partner.relation == :married)
+  claim if statement.due_by_other_calculation is some(other) { statement.amount_due <= other }
+}
+
+// Whatever a partner's income is, it never makes the resident pay more than a single person.
+pub proof fn a_partner_never_raises_the_bill(couple: Facts, single: Facts) {
+  require single == Facts { ..couple, partner: none }
+  claim calculate(couple).amount_due <= calculate(single).amount_due
 }
 
 // Without this, a bill of zero would meet every limit.

@@ -1,9 +1,12 @@
 // The means test: how much of the income is protected, and how much can go to the care home.
 import ./charges { Kronor }
-import ./facts { Facts }
+import ./facts { Facts, Partner }
+
+pub type Calculation = own_income | half_of_joint_income
 
 pub data Means {
-  income: Kronor,
+  calculation: Calculation,
+  income: Kronor,  // As the calculation counts it.
   personal_allowance: Kronor,
   former_home_cost: Kronor,
   extra_costs: Kronor,
@@ -15,27 +18,59 @@ pub data PartnerBudget {
   allowance: Kronor,
   housing_cost: Kronor,
   extra_costs: Kronor,
-  income: Kronor,
+  income: Kronor,  // As the calculation counts it.
 }
 
-pub fn assess(facts: Facts) -> Means {
+// `other` is the calculation that wasn't used, if the couple had a choice.
+pub data Assessment { used: Means, other: Means? = none }
+
+// Uses the permitted calculation that leaves least to be charged, and own income in a tie.
+pub fn assess(facts: Facts) -> Assessment {
+  own = by_own_income(facts)
+  partner = facts.partner else return Assessment { used: own }
+  if partner.relation != :married { return Assessment { used: own } }
+
+  joint = by_joint_income(facts, partner)
+  if joint.available() < own.available() {
+    Assessment { used: joint, other: own }
+  } else {
+    Assessment { used: own, other: joint }
+  }
+}
+
+fn by_own_income(facts: Facts) -> Means {
   Means {
+    calculation: :own_income,
     income: facts.resident.income,
     personal_allowance: facts.rates.personal_allowance,
     former_home_cost: facts.resident.former_home_cost,
     extra_costs: facts.resident.extra_costs,
-    partner_at_home: partner_budget(facts),
+    partner_at_home: if facts.partner is some(partner) {
+      partner_budget(facts, partner, partner.income)
+    } else {
+      none
+    },
   }
 }
 
-fn partner_budget(facts: Facts) -> PartnerBudget? {
-  partner = try facts.partner
+// An odd krona goes to the spouse's half, which is in the resident's favor.
+fn by_joint_income(facts: Facts, spouse: Partner) -> Means {
+  joint = facts.resident.income + spouse.income
+  Means {
+    ..by_own_income(facts),
+    calculation: :half_of_joint_income,
+    income: joint / 2,
+    partner_at_home: partner_budget(facts, spouse, joint - joint / 2),
+  }
+}
+
+fn partner_budget(facts: Facts, partner: Partner, income: Kronor) -> PartnerBudget? {
   :at_home(home) = partner.lives else return none
   PartnerBudget {
     allowance: facts.rates.partner_allowance,
     housing_cost: home.housing_cost,
     extra_costs: home.extra_costs,
-    income: partner.income,
+    income,
   }
 }
 

@@ -3,16 +3,24 @@ import time
 import unicode
 import ./facts { Period }
 import ./fee { Determiner, Item, Reason, Statement }
-import ./means { PartnerBudget }
+import ./means { Calculation, PartnerBudget }
 
 type Row = List<Text>
 
 pub fn render(statement: Statement) -> Text {
   var rows = bill_rows(statement) + [Row()] + means_rows(statement)
-  if statement.means.partner_at_home is some(budget) { rows += [Row()] + partner_rows(budget) }
+  calculation = statement.means.calculation
+  if statement.means.partner_at_home is some(budget) {
+    rows += [Row()] + partner_rows(budget, calculation)
+  }
 
-  "{heading(statement.period)}\n\n{unicode.format_table(rows, [:left, :right])}\n"
-    + "{explanation(statement.determined_by)}\n"
+  var text = "{heading(statement.period)}\n\n{unicode.format_table(rows, [:left, :right])}\n"
+  text.add("{explanation(statement.determined_by)}\n")
+  if statement.due_by_other_calculation is some(amount) {
+    text.add("{other_calculation(calculation)}, the amount due would be {kronor(amount)}.\n")
+  }
+
+  text
 }
 
 fn heading(period: Period) -> Text {
@@ -36,7 +44,10 @@ fn bill_rows(statement: Statement) -> List<Row> {
 
 fn means_rows(statement: Statement) -> List<Row> {
   assessed = statement.means
-  var rows: List<Row> = [["Your means"], addition("Your income", assessed.income)]
+  var rows: List<Row> = [
+    ["Your means"],
+    addition(income_label(assessed.calculation), assessed.income),
+  ]
   protected = [
     ("Personal allowance", assessed.personal_allowance),
     ("Your former home", assessed.former_home_cost),
@@ -57,7 +68,7 @@ fn means_rows(statement: Statement) -> List<Row> {
   rows
 }
 
-fn partner_rows(budget: PartnerBudget) -> List<Row> {
+fn partner_rows(budget: PartnerBudget, calculation: Calculation) -> List<Row> {
   var rows: List<Row> = [
     ["Your partner at home"],
     addition("Living allowance", budget.allowance),
@@ -65,7 +76,7 @@ fn partner_rows(budget: PartnerBudget) -> List<Row> {
   ]
 
   if budget.extra_costs > 0 { rows.push(addition("Extra costs", budget.extra_costs)) }
-  rows.push(deduction("Their income", budget.income))
+  rows.push(deduction(partner_income_label(calculation), budget.income))
   rows.push(remainder("Needed from your income", budget.shortfall()))
   rows
 }
@@ -96,6 +107,21 @@ table reason_words(reason: Reason) -> Str {
   :ceiling   => "above the ceiling"
   :means     => "beyond your means"
   :days_away => "days away"
+}
+
+table income_label(calculation: Calculation) -> Str {
+  :own_income           => "Your income"
+  :half_of_joint_income => "Half of your joint income"
+}
+
+table partner_income_label(calculation: Calculation) -> Str {
+  :own_income           => "Their income"
+  :half_of_joint_income => "Their half of the income"
+}
+
+table other_calculation(used: Calculation) -> Str {
+  :own_income           => "With half of your joint income counted"
+  :half_of_joint_income => "With your own income counted"
 }
 
 table explanation(determiner: Determiner) -> Str {

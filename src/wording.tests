@@ -60,7 +60,12 @@ test "days away are shown in the heading and as reductions" {
 }
 
 test "the amount that's set aside for a partner at home is explained" {
-  partner = Partner { income: 9000, lives: :at_home(Home { housing_cost: 6000, extra_costs: 200 }) }
+  partner = Partner {
+    relation: :cohabiting,
+    income: 9000,
+    lives: :at_home(Home { housing_cost: 6000, extra_costs: 200 }),
+  }
+
   text = text_for(Facts { ..single(22_000), partner })
   expect text.contains("  Set aside for your partner   -4 500 kr\n")
   expect text.contains("""
@@ -71,6 +76,17 @@ test "the amount that's set aside for a partner at home is explained" {
       Their income                 -9 000 kr
     Needed from your income         4 500 kr
     """)
+}
+
+test "a married couple is told which income was counted, and what the other would cost" {
+  poorer = Partner { relation: :married, income: 10_000, lives: :in_care }
+  joint = text_for(Facts { ..single(22_000), partner: poorer })
+  expect joint.contains("  Half of your joint income    16 000 kr\n")
+  expect joint.ends_with("With your own income counted, the amount due would be 13 660 kr.\n")
+
+  own = text_for(Facts { ..single(16_000), partner: Partner { ..poorer, income: 18_000 } })
+  expect own.contains("  Your income                  16 000 kr\n")
+  expect own.ends_with("half of your joint income counted, the amount due would be 12 000 kr.\n")
 }
 
 fn printed_amount(line: Str) -> Int? {
