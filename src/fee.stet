@@ -69,6 +69,12 @@ fn determiner(prices: Charges, capped: Charges, affordable: Charges) -> Determin
 fn reductions(reason: Reason, before: Charges, after: Charges) -> List<Reduction> {
   proved require after.rent <= before.rent, after.meals <= before.meals, after.care <= before.care
   claim result.sum(line => line.amount) == before.total() - after.total()
+  claim taken_off(result, :rent) == before.rent - after.rent
+  claim taken_off(result, :meals) == before.meals - after.meals
+  claim taken_off(result, :care) == before.care - after.care
+  claim every named: Reason {
+    taken_for(result, named) == if named == reason { before.total() - after.total() } else { 0 }
+  }
 
   lines = [
     Reduction { item: :care, reason, amount: before.care - after.care },
@@ -77,4 +83,12 @@ fn reductions(reason: Reason, before: Charges, after: Charges) -> List<Reduction
   ]
 
   lines.filter(line => line.amount > 0)
+}
+
+pub spec fn taken_off(lines: [Reduction], item: Item) -> Int {
+  lines.sum(line => if line.item == item { line.amount } else { 0 })
+}
+
+pub spec fn taken_for(lines: [Reduction], reason: Reason) -> Int {
+  lines.sum(line => if line.reason == reason { line.amount } else { 0 })
 }

@@ -2,7 +2,7 @@
 // entered, and share no helper with the calculation, so that one slip can't change both.
 import time
 import ./facts { Facts, Home }
-import ./fee { calculate }
+import ./fee { Item, Statement, calculate, taken_for, taken_off }
 
 spec fn resident_needs(facts: Facts) -> Int {
   facts.rates.personal_allowance + facts.resident.former_home_cost + facts.resident.extra_costs
@@ -116,4 +116,22 @@ pub proof fn more_days_away_never_cost_more(fewer: Facts, more: Facts) {
   require fewer.period.days_away <= more.period.days_away, fewer.period.month == more.period.month
   require more == Facts { ..fewer, period: more.period }
   claim calculate(more).amount_due <= calculate(fewer).amount_due
+}
+
+spec fn left_of(statement: Statement, item: Item) -> Int {
+  statement.charges.sum(line => if line.item == item { line.amount } else { 0 })
+    - taken_off(statement.reductions, item)
+}
+
+// Statement's own claims say that its lines add up. These say that each is under the right name.
+pub proof fn the_lines_are_true(facts: Facts) {
+  spec statement = calculate(facts)
+  claim left_of(statement, :rent) == statement.due.rent
+  claim left_of(statement, :meals) == statement.due.meals
+  claim left_of(statement, :care) == statement.due.care
+  claim taken_for(statement.reductions, :ceiling)
+    == max(facts.rates.care_price - facts.rates.care_ceiling, 0)
+  claim taken_for(statement.reductions, :means)
+    == max(cost_with_ceiling(facts) - spare_income(facts), 0)
+  claim statement.available_for_care == max(spare_income(facts) - rent_and_meals(facts), 0)
 }

@@ -1,5 +1,5 @@
 import ./charges { Kronor }
-import ./facts { Facts, Home, Partner, Rates, Resident }
+import ./facts { Facts, Home, Partner, Rates, Relation, Residence, Resident }
 
 const month = time.YearMonth { year: 2027, month: 1 }
 
@@ -94,11 +94,43 @@ fn printed_amount(line: Str) -> Int? {
   (try figure).chars.filter(c => c.is_digit() or c == '-').map(c => "{c}").join("").to_int()
 }
 
-test "the printed lines add up to the printed amount due" (facts: Facts) {
+// Redoes the sums as a reader would. An indented line is a term, a line that isn't indented is a
+// heading or a total, and a blank line starts afresh.
+fn expect_sums_to_hold(text: Str) {
+  var total = 0
+  for line in text.lines() {
+    if line.is_empty() {
+      total = 0
+    } else if line.starts_with("  ") {
+      total += (printed_amount(line) else panic("every term has an amount"))
+    } else if line.ends_with("  nothing") {
+      expect total <= 0
+      total = 0
+    } else if line.ends_with(" kr") {
+      expect printed_amount(line) == total
+    }
+  }
+}
+
+test "every printed total is the sum of the lines above it" (facts: Facts) {
   text = text_for(facts)
-  lines = text.lines()
-  last = lines.find_where(line => line.starts_with("Amount due")) else panic("there's a total")
-  total = lines[..last].filter_map(line => printed_amount(line)).sum()
-  expect printed_amount(lines[last]) == total
-  expect total == fee.calculate(facts).amount_due
+  expect_sums_to_hold(text)
+
+  due = text.lines().first_where(line => line.starts_with("Amount due")) else panic("it's there")
+  expect printed_amount(due) == fee.calculate(facts).amount_due
+}
+
+// Generated amounts are mostly tiny or huge, so this walks through ordinary ones.
+test "the printed totals hold for ordinary couples" {
+  home = Home { housing_cost: 6001, extra_costs: 200 }
+  partner = Partner {
+    relation: each(Relation.all),
+    income: each(0, 9000, 14_001, 30_000),
+    lives: each(Residence.at_home(home), Residence.in_care),
+  }
+
+  period = Period { month, days_away: each(0, 7, 31) }
+  for thousands in 0..=30 {
+    expect_sums_to_hold(text_for(Facts { ..single(thousands * 1000), period, partner }))
+  }
 }
