@@ -1,4 +1,5 @@
 // The library's entry point: `calculate` turns a resident's facts into the month's statement.
+import json { Json }
 import ./charges { Charges, Kronor }
 import ./facts { Facts, Period }
 import ./means { Assessment, Means }
@@ -24,6 +25,8 @@ pub type Statement {
 }
   claim @charges.sum(line => line.amount) - @reductions.sum(line => line.amount) == @amount_due
   claim @amount_due == @due.rent + @due.meals + @due.care
+
+pub Statement is Json
 
 // The charges as they stand after each step.
 data Steps { prices: Charges, capped: Charges, affordable: Charges, due: Charges }

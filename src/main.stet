@@ -1,4 +1,4 @@
-// care-fee [FILE]
+// care-fee [--json] [FILE]
 //
 // Reads a resident's facts as JSON, and prints the month's statement.
 must not panic
@@ -11,7 +11,10 @@ import ./fee
 import ./wording
 
 // Works out a care home resident's monthly fee from the facts in a JSON file, or on standard input.
-data Options { file: cli.File? }
+data Options {
+  file: cli.File?,
+  json: Bool,  // print the statement as JSON
+}
 
 Options is cli.Cli { file as "FILE" }
 
@@ -22,7 +25,8 @@ fn main() -> u8 {
   }
 
   entered = facts.from_json(source) catch e { return io.report(1, "care-fee: {e}") }
-  output = wording.render(fee.calculate(entered))
+  statement = fee.calculate(entered)
+  output = if options.json { "{json.encode(statement)}\n" } else { wording.render(statement) }
   io.write_stdout(output) catch e { return io.report(3, "care-fee: output was lost: {e}") }
 
   0

@@ -33,6 +33,17 @@ test "the facts come from a file or from standard input" with scenarios {
   })
 }
 
+test "--json prints the statement for another program" with scenarios {
+  with_tool(() => {
+    printed = json.parse(run_command("--json facts.json").stdout)
+    expect printed.at("amount_due").int() == 13_000
+    expect printed.at("determined_by").text() == "means"
+    expect printed.at("due").at("care").int() == 2000
+    expect printed.at("reductions").item(0).json()
+      == `{"item":"care","reason":"ceiling","amount":340}`
+  })
+}
+
 test "a file that can't be read exits with 2" with scenarios {
   with_tool(() => {
     expect run_command("x")
