@@ -21,3 +21,12 @@
 5. The listed charges less the listed reductions are the amount due, to the krona.
 6. Days away never cost me more, and I pay for no meals or care in a month that I'm wholly away.
 7. The statement tells me truly whether the price, the ceiling or my means determined the fee.
+
+## Other rules
+- When the two income calculations leave the same amount, the resident's own income is used.
+- When the joint income is odd, the resident's half is the smaller.
+- Nothing is set aside for a partner in a care home, who gets a statement of their own.
+- The means determine the fee if any charge was reduced for them. Otherwise the ceiling does, if the
+  price of care is above it, and otherwise the price. Days away don't change which it is.
+- A statement covers a whole calendar month. Moving in or out during one doesn't lower the rent.
+- A reduction of zero isn't listed.

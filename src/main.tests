@@ -79,3 +79,13 @@ test "any facts read back from JSON" (entered: facts.Facts) {
 test "input that's cut short is refused" (position: u16) {
   expect facts.from_json(valid.bytes[..Int(position) % valid.size]) fails json.Error { .. }
 }
+
+const example_facts: [u8] = embed "../examples/couple.json"
+const example_statement: [u8] = embed "../examples/couple.txt"
+
+test "the README's example" with scenarios {
+  scenarios.run(main, autostart: false, () => {
+    scenarios.write_file("couple.json", example_facts)
+    expect run_command("couple.json").stdout.bytes == example_statement
+  })
+}
