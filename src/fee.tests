@@ -120,3 +120,15 @@ test "a spouse at home is protected when half of the joint income isn't enough f
   expect statement.amount_due == 24_000 - 13_300 - 5000
   expect statement.due_by_other_calculation == statement.amount_due
 }
+
+test "the other calculation has the same protected costs and days away" {
+  statement = calculate(Facts {
+    period: Period { ..period, days_away: 15 },
+    resident: Resident { income: 20_000, rent: 7000, former_home_cost: 2500, extra_costs: 600 },
+    partner: partner_at_home(:married, 14_000),
+    rates,
+  })
+
+  expect statement.amount_due == 7000 + 1900 / 2
+  expect statement.due_by_other_calculation == 7000 + 4000 / 2 + 900 / 2
+}

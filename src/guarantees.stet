@@ -1,8 +1,10 @@
 // What a family can rely on, proved for every input. These are stated on the facts as they were
 // entered, and share no helper with the calculation, so that one slip can't change both.
 import time
+import ./charges { Kronor }
 import ./facts { Facts, Home }
 import ./fee { Item, Statement, calculate, taken_for, taken_off }
+import ./means { Calculation }
 
 spec fn resident_needs(facts: Facts) -> Int {
   facts.rates.personal_allowance + facts.resident.former_home_cost + facts.resident.extra_costs
@@ -12,32 +14,66 @@ spec fn partner_needs(facts: Facts, home: Home) -> Int {
   facts.rates.partner_allowance + home.housing_cost + home.extra_costs
 }
 
-// What's left after the protected amounts, if the two are counted as having these incomes.
-spec fn spare_with(facts: Facts, resident_income: Int, partner_income: Int) -> Int {
-  support = if facts.partner is some(partner) and partner.lives is :at_home(home) {
-    max(partner_needs(facts, home) - partner_income, 0)
+spec fn is_married(facts: Facts) -> Bool {
+  facts.partner is some(partner) and partner.relation == :married
+}
+
+spec fn joint_income(facts: Facts) -> Int { facts.resident.income + (facts.partner?.income else 0) }
+
+spec fn resident_income(facts: Facts, calculation: Calculation) -> Int {
+  match calculation {
+    :own_income => facts.resident.income
+    :half_of_joint_income => joint_income(facts) / 2
+  }
+}
+
+spec fn partner_income(facts: Facts, calculation: Calculation) -> Int {
+  joint_income(facts) - resident_income(facts, calculation)
+}
+
+spec fn partner_lacks(facts: Facts, calculation: Calculation) -> Int {
+  if facts.partner is some(partner) and partner.lives is :at_home(home) {
+    max(partner_needs(facts, home) - partner_income(facts, calculation), 0)
   } else {
     0
   }
+}
 
-  max(resident_income - resident_needs(facts) - support, 0)
+// What one calculation leaves after the protected amounts.
+spec fn spare_by(facts: Facts, calculation: Calculation) -> Int {
+  protected = resident_needs(facts) + partner_lacks(facts, calculation)
+  max(resident_income(facts, calculation) - protected, 0)
 }
 
 // The least that any permitted calculation leaves. Only spouses may share their incomes.
 spec fn spare_income(facts: Facts) -> Int {
-  partner = facts.partner else return spare_with(facts, facts.resident.income, 0)
-  own = spare_with(facts, facts.resident.income, partner.income)
-  joint = facts.resident.income + partner.income
-  match partner.relation {
-    :married => min(own, spare_with(facts, joint / 2, (joint + 1) / 2))
-    :cohabiting => own
-  }
+  own = spare_by(facts, :own_income)
+  if is_married(facts) { min(own, spare_by(facts, :half_of_joint_income)) } else { own }
 }
 
 spec fn rent_and_meals(facts: Facts) -> Int { facts.resident.rent + facts.rates.meals_price }
 
 spec fn cost_with_ceiling(facts: Facts) -> Int {
   rent_and_meals(facts) + min(facts.rates.care_price, facts.rates.care_ceiling)
+}
+
+// The whole bill, worked out from the top: what can't be paid comes off care, meals and then rent.
+spec fn bill_within(facts: Facts, spare: Int) -> Int {
+  capped_care = min(facts.rates.care_price, facts.rates.care_ceiling)
+  unpaid = max(cost_with_ceiling(facts) - spare, 0)
+  off_care = min(unpaid, capped_care)
+  off_meals = min(unpaid - off_care, facts.rates.meals_price)
+  off_rent = unpaid - off_care - off_meals
+
+  facts.resident.rent
+    - off_rent
+    + for_days_present(facts, facts.rates.meals_price - off_meals)
+    + for_days_present(facts, capped_care - off_care)
+}
+
+spec fn for_days_present(facts: Facts, monthly: Int) -> Int {
+  days = time.days_in_month(facts.period.month.year, facts.period.month.month)
+  monthly * (days - facts.period.days_away) / days
 }
 
 pub proof fn care_fee_is_limited(facts: Facts) {
@@ -63,9 +99,39 @@ pub proof fn partner_at_home_keeps_enough(facts: Facts) {
 
 pub proof fn the_other_calculation_is_never_cheaper(facts: Facts) {
   spec statement = calculate(facts)
-  claim (statement.due_by_other_calculation is not none)
-    == (facts.partner is some(partner) and partner.relation == :married)
+  claim (statement.due_by_other_calculation is not none) == is_married(facts)
   claim if statement.due_by_other_calculation is some(other) { statement.amount_due <= other }
+}
+
+// The joint income is named only when it leaves less to be charged, so a tie goes to own income.
+pub proof fn the_better_calculation_is_named(facts: Facts) {
+  claim (calculate(facts).means.calculation == :half_of_joint_income)
+    == (is_married(facts) and spare_by(facts, :half_of_joint_income) < spare_by(facts, :own_income))
+}
+
+// A couple compares these two figures to see that they got the better calculation.
+pub proof fn each_calculation_is_priced_exactly(facts: Facts) {
+  spec statement = calculate(facts)
+  spec named = statement.means.calculation
+  spec unnamed = if named == :own_income { Calculation.half_of_joint_income } else { :own_income }
+  claim statement.amount_due == bill_within(facts, spare_by(facts, named))
+  claim if statement.due_by_other_calculation is some(amount) {
+    amount == bill_within(facts, spare_by(facts, unnamed))
+  }
+
+  spec assessment = means.assess(facts)
+  the_steps_give_the_bill(facts, assessment.used.available())
+  prove assessment.used.available() == spare_by(facts, named)
+  if assessment.other is some(other) {
+    the_steps_give_the_bill(facts, other.available())
+    prove other.available() == spare_by(facts, unnamed)
+  }
+}
+
+proof fn the_steps_give_the_bill(facts: Facts, spare: Kronor) {
+  spec affordable = facts.prices().under_ceiling(facts.rates.care_ceiling).within_means(spare)
+  claim affordable.less_days_away(facts.period.days_away, facts.period.days()).total()
+    == bill_within(facts, spare)
 }
 
 // Whatever a partner's income is, it never makes the resident pay more than a single person.
