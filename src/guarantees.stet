@@ -201,3 +201,28 @@ pub proof fn the_lines_are_true(facts: Facts) {
     == max(cost_with_ceiling(facts) - spare_income(facts), 0)
   claim statement.available_for_care == max(spare_income(facts) - rent_and_meals(facts), 0)
 }
+
+// The statement repeats the facts under their own names, and what it works out from them is right.
+pub proof fn the_means_are_shown_truly(facts: Facts) {
+  spec shown = calculate(facts).means
+  claim shown.income == resident_income(facts, shown.calculation)
+  claim shown.personal_allowance == facts.rates.personal_allowance
+  claim shown.former_home_cost == facts.resident.former_home_cost
+  claim shown.extra_costs == facts.resident.extra_costs
+  claim shown.partner_support() == partner_lacks(facts, shown.calculation)
+  claim shown.available() == spare_income(facts)
+}
+
+pub proof fn the_partners_budget_is_shown_truly(facts: Facts) {
+  spec shown = calculate(facts).means
+  claim if facts.partner is some(partner) and partner.lives is :at_home(home) {
+    shown.partner_at_home is some(budget)
+      and budget.allowance == facts.rates.partner_allowance
+      and budget.housing_cost == home.housing_cost
+      and budget.extra_costs == home.extra_costs
+      and budget.income == partner_income(facts, shown.calculation)
+      and budget.shortfall() == partner_lacks(facts, shown.calculation)
+  } else {
+    shown.partner_at_home is none
+  }
+}
