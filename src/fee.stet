@@ -79,6 +79,12 @@ fn reductions(reason: Reason, before: Charges, after: Charges) -> List<Reduction
     taken_for(result, named) == if named == reason { before.total() - after.total() } else { 0 }
   }
 
+  claim every line in result {
+    line.reason == reason
+      and line.amount > 0
+      and line.amount == amount_of(before, line.item) - amount_of(after, line.item)
+  }
+
   lines = [
     Reduction { item: :care, reason, amount: before.care - after.care },
     Reduction { item: :meals, reason, amount: before.meals - after.meals },
@@ -86,6 +92,14 @@ fn reductions(reason: Reason, before: Charges, after: Charges) -> List<Reduction
   ]
 
   lines.filter(line => line.amount > 0)
+}
+
+pub spec fn amount_of(charges: Charges, item: Item) -> Int {
+  match item {
+    :rent => charges.rent
+    :meals => charges.meals
+    :care => charges.care
+  }
 }
 
 pub spec fn taken_off(lines: [Reduction], item: Item) -> Int {

@@ -3,7 +3,9 @@
 import time
 import ./charges { Kronor }
 import ./facts { Facts, Home }
-import ./fee { Item, Statement, calculate, taken_for, taken_off }
+import ./fee {
+  Charge, Item, Reason, Reduction, Statement, amount_of, calculate, taken_for, taken_off,
+}
 import ./means { Calculation }
 
 spec fn resident_needs(facts: Facts) -> Int {
@@ -57,23 +59,44 @@ spec fn cost_with_ceiling(facts: Facts) -> Int {
   rent_and_meals(facts) + min(facts.rates.care_price, facts.rates.care_ceiling)
 }
 
-// The whole bill, worked out from the top: what can't be paid comes off care, meals and then rent.
-spec fn bill_within(facts: Facts, spare: Int) -> Int {
-  capped_care = min(facts.rates.care_price, facts.rates.care_ceiling)
-  unpaid = max(cost_with_ceiling(facts) - spare, 0)
-  off_care = min(unpaid, capped_care)
-  off_meals = min(unpaid - off_care, facts.rates.meals_price)
-  off_rent = unpaid - off_care - off_meals
-
-  facts.resident.rent
-    - off_rent
-    + for_days_present(facts, facts.rates.meals_price - off_meals)
-    + for_days_present(facts, capped_care - off_care)
+spec fn price_of(facts: Facts, item: Item) -> Int {
+  match item {
+    :rent => facts.resident.rent
+    :meals => facts.rates.meals_price
+    :care => facts.rates.care_price
+  }
 }
 
-spec fn for_days_present(facts: Facts, monthly: Int) -> Int {
+spec fn after_ceiling(facts: Facts, item: Item) -> Int {
+  if item == :care {
+    min(price_of(facts, item), facts.rates.care_ceiling)
+  } else {
+    price_of(facts, item)
+  }
+}
+
+// What can't be paid from `spare` comes off care, then meals, then rent.
+spec fn after_means(facts: Facts, item: Item, spare: Int) -> Int {
+  reduced_earlier = match item {
+    :care => 0
+    :meals => after_ceiling(facts, :care)
+    :rent => after_ceiling(facts, :care) + after_ceiling(facts, :meals)
+  }
+
+  unpaid = max(cost_with_ceiling(facts) - spare - reduced_earlier, 0)
+  max(after_ceiling(facts, item) - unpaid, 0)
+}
+
+spec fn after_days_away(facts: Facts, item: Item, spare: Int) -> Int {
+  monthly = after_means(facts, item, spare)
   days = time.days_in_month(facts.period.month.year, facts.period.month.month)
-  monthly * (days - facts.period.days_away) / days
+  if item == :rent { monthly } else { monthly * (days - facts.period.days_away) / days }
+}
+
+spec fn bill_within(facts: Facts, spare: Int) -> Int {
+  after_days_away(facts, :rent, spare)
+    + after_days_away(facts, :meals, spare)
+    + after_days_away(facts, :care, spare)
 }
 
 pub proof fn care_fee_is_limited(facts: Facts) {
@@ -120,18 +143,23 @@ pub proof fn each_calculation_is_priced_exactly(facts: Facts) {
   }
 
   spec assessment = means.assess(facts)
-  the_steps_give_the_bill(facts, assessment.used.available())
+  each_step_is_exact(facts, assessment.used.available())
   prove assessment.used.available() == spare_by(facts, named)
   if assessment.other is some(other) {
-    the_steps_give_the_bill(facts, other.available())
+    each_step_is_exact(facts, other.available())
     prove other.available() == spare_by(facts, unnamed)
   }
 }
 
-proof fn the_steps_give_the_bill(facts: Facts, spare: Kronor) {
+proof fn each_step_is_exact(facts: Facts, spare: Kronor) {
   spec affordable = facts.prices().under_ceiling(facts.rates.care_ceiling).within_means(spare)
-  claim affordable.less_days_away(facts.period.days_away, facts.period.days()).total()
-    == bill_within(facts, spare)
+  spec due = affordable.less_days_away(facts.period.days_away, facts.period.days())
+  claim every item: Item {
+    amount_of(affordable, item) == after_means(facts, item, spare)
+  }
+
+  claim every item: Item { amount_of(due, item) == after_days_away(facts, item, spare) }
+  claim due.total() == bill_within(facts, spare)
 }
 
 // Whatever a partner's income is, it never makes the resident pay more than a single person.
@@ -200,6 +228,55 @@ pub proof fn the_lines_are_true(facts: Facts) {
   claim taken_for(statement.reductions, :means)
     == max(cost_with_ceiling(facts) - spare_income(facts), 0)
   claim statement.available_for_care == max(spare_income(facts) - rent_and_meals(facts), 0)
+}
+
+// Otherwise a charge and its reduction could both be overstated, and the lines would still add up.
+pub proof fn the_charges_are_the_prices(facts: Facts) {
+  spec statement = calculate(facts)
+  claim statement.period == facts.period
+  claim statement.charges == [
+    Charge { item: :rent, amount: facts.resident.rent },
+    Charge { item: :meals, amount: facts.rates.meals_price },
+    Charge { item: :care, amount: facts.rates.care_price },
+  ]
+}
+
+spec fn reduction_of(facts: Facts, item: Item, reason: Reason) -> Int {
+  spare = spare_income(facts)
+  match reason {
+    :ceiling => price_of(facts, item) - after_ceiling(facts, item)
+    :means => after_ceiling(facts, item) - after_means(facts, item, spare)
+    :days_away => after_means(facts, item, spare) - after_days_away(facts, item, spare)
+  }
+}
+
+pub proof fn each_reduction_is_exact(facts: Facts) {
+  spec statement = calculate(facts)
+  claim every line in statement.reductions {
+    line.amount > 0 and line.amount == reduction_of(facts, line.item, line.reason)
+  }
+
+  each_step_is_exact(facts, statement.means.available())
+  the_means_are_shown_truly(facts)
+}
+
+spec fn place_in_order(line: Reduction) -> Int {
+  step = match line.reason {
+    :ceiling => 0
+    :means => 1
+    :days_away => 2
+  }
+
+  3 * step + match line.item {
+    :care => 0
+    :meals => 1
+    :rent => 2
+  }
+}
+
+pub proof fn reductions_are_listed_once_and_in_order(facts: Facts) {
+  spec lines = calculate(facts).reductions
+  claim every i in 1..lines.size { place_in_order(lines[i - 1]) < place_in_order(lines[i]) }
 }
 
 // The statement repeats the facts under their own names, and what it works out from them is right.
