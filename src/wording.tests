@@ -134,3 +134,177 @@ test "the printed totals hold for ordinary couples" {
     expect_sums_to_hold(text_for(Facts { ..single(thousands * 1000), period, partner }))
   }
 }
+
+// What follows is a plain version of the whole page. It takes each amount from the facts where they
+// have it, and otherwise from the statement, which is proved. It shares no helper with `render`.
+fn in_groups(number: Int) -> Text {
+  if number < 1000 {
+    "{number}"
+  } else {
+    "{in_groups(number / 1000)} {(number % 1000).zero_pad(3)}"
+  }
+}
+
+fn plus(amount: Int) -> Text { "{in_groups(amount)} kr" }
+
+fn minus(amount: Int) -> Text {
+  if amount == 0 { "0 kr" } else { "-{plus(amount)}" }
+}
+
+fn or_nothing(amount: Int) -> Text {
+  if amount == 0 { "nothing" } else { plus(amount) }
+}
+
+fn unless_zero(label: Str, amount: Int) -> List<Text> {
+  if amount == 0 { [] } else { ["  {label} | {minus(amount)}"] }
+}
+
+fn expected_heading(period: Period) -> Text {
+  names = [
+    "January", "February", "March", "April", "May", "June", "July", "August", "September",
+    "October", "November", "December",
+  ]
+
+  var line = "Care home fee for {names[period.month.month - 1]} {period.month.year}"
+  if period.days_away > 0 {
+    line.add(", with {period.days_away} of {period.month.last_day().day} days away")
+  }
+
+  line
+}
+
+fn expected_bill(facts: Facts, statement: Statement) -> List<Text> {
+  var lines: List<Text> = [
+    "Charges",
+    "  Rent | {plus(facts.resident.rent)}",
+    "  Meals | {plus(facts.rates.meals_price)}",
+    "  Care | {plus(facts.rates.care_price)}",
+  ]
+
+  if statement.reductions.size > 0 { lines.push("Reductions") }
+  for reduction in statement.reductions {
+    item = match reduction.item {
+      :rent => "Rent"
+      :meals => "Meals"
+      :care => "Care"
+    }
+
+    reason = match reduction.reason {
+      :ceiling => "above the ceiling"
+      :means => "beyond your means"
+      :days_away => "days away"
+    }
+
+    lines.push("  {item}, {reason} | {minus(reduction.amount)}")
+  }
+
+  lines + ["Amount due | {plus(statement.amount_due)}"]
+}
+
+fn is_joint(statement: Statement) -> Bool { statement.means.calculation == :half_of_joint_income }
+
+fn expected_means(facts: Facts, statement: Statement) -> List<Text> {
+  income = if is_joint(statement) { "Half of your joint income" } else { "Your income" }
+  var lines: List<Text> = ["Your means", "  {income} | {plus(statement.means.income)}"]
+  lines += unless_zero("Personal allowance", facts.rates.personal_allowance)
+  lines += unless_zero("Your former home", facts.resident.former_home_cost)
+  lines += unless_zero("Your extra costs", facts.resident.extra_costs)
+  lines += unless_zero("Set aside for your partner", statement.means.partner_support())
+  lines + [
+    "Left for rent, meals and care | {or_nothing(statement.means.available())}",
+    "  Rent | {minus(facts.resident.rent)}",
+    "  Meals | {minus(facts.rates.meals_price)}",
+    "Left for care | {or_nothing(statement.available_for_care)}",
+  ]
+}
+
+fn expected_partner(facts: Facts, statement: Statement) -> List<Text> {
+  partner = facts.partner else return []
+  :at_home(home) = partner.lives else return []
+  var lines: List<Text> = [
+    "Your partner at home",
+    "  Living allowance | {plus(facts.rates.partner_allowance)}",
+    "  Housing | {plus(home.housing_cost)}",
+  ]
+
+  if home.extra_costs > 0 { lines.push("  Extra costs | {plus(home.extra_costs)}") }
+  if is_joint(statement) {
+    half = (facts.resident.income + partner.income).ceil_div(2)
+    lines.push("  Their half of the income | {minus(half)}")
+  } else {
+    lines.push("  Their income | {minus(partner.income)}")
+  }
+
+  lines + ["Needed from your income | {or_nothing(statement.means.partner_support())}"]
+}
+
+fn expected_ending(statement: Statement) -> List<Text> {
+  var lines = List<Text>()
+  lines.push(match statement.determined_by {
+    :price => "The price determined the fee: it is within the ceiling and your means."
+    :ceiling => "The ceiling determined the fee: the price of care is above it."
+    :means => "Your means determined the fee: it was reduced to what you can pay."
+  })
+
+  if statement.due_by_other_calculation is some(amount) {
+    other = if is_joint(statement) { "your own income" } else { "half of your joint income" }
+    lines.push("With {other} counted, the amount due would be {plus(amount)}.")
+  }
+
+  lines
+}
+
+// Puts " | " in place of the padding between a name and its amount.
+fn without_padding(line: Str) -> Text {
+  indent = if line.starts_with("  ") { "  " } else { "" }
+  (label, some(figure)) = line.trim_prefix(indent).cut_text("  ") else return line
+  "{indent}{label} | {figure.trim_start()}"
+}
+
+fn expect_a_true_page(facts: Facts) {
+  statement = fee.calculate(facts)
+  sections = [
+    expected_heading(facts.period),
+    expected_bill(facts, statement).join("\n"),
+    expected_means(facts, statement).join("\n"),
+    expected_partner(facts, statement).join("\n"),
+    expected_ending(statement).join("\n"),
+  ]
+
+  page = render(statement)
+  expect page.lines().map(line => without_padding(line)).join("\n")
+    == sections.filter(section => not section.is_empty()).join("\n\n")
+  expect_sums_to_hold(page)
+}
+
+test "every printed amount stands under its own name" (facts: Facts) { expect_a_true_page(facts) }
+
+// No two of these amounts are the same, so none can pass for another.
+test "the whole page is true for ordinary households" {
+  home = Home { housing_cost: 6001, extra_costs: each(0, 200) }
+  partner = Partner {
+    relation: each(Relation.all),
+    income: each(0, 9100, 14_001, 30_500),
+    lives: each(Residence.at_home(home), Residence.in_care),
+  }
+
+  (former_home_cost, extra_costs) = each((0, 0), (2500, 0), (0, 600), (2500, 600))
+  for thousands in 0..=31 {
+    alone = Facts {
+      period: Period {
+        month: time.YearMonth { year: 2028, month: thousands % 12 + 1 },
+        days_away: thousands % 5 * 7,
+      },
+      resident: Resident {
+        income: thousands * 1000 + 50,
+        rent: 7000,
+        former_home_cost,
+        extra_costs,
+      },
+      rates: single(0, care_price: if thousands % 2 == 0 { 3000 } else { 2000 }).rates,
+    }
+
+    expect_a_true_page(alone)
+    expect_a_true_page(Facts { ..alone, partner })
+  }
+}
