@@ -19,14 +19,22 @@ data Options {
 Options is cli.Cli { file as "FILE" }
 
 fn main() -> u8 {
-  options = cli.read<Options>("care-fee") catch e { return cli.report(e) }
+  options = cli.read<Options>("care-fee", prints_help: false) catch e {
+    if e.reason != :help { return cli.report(e) }
+    return print(e.help.map(line => "{line}\n").join(""))
+  }
+
   source = io.reader_or_stdin(options.file?.path()).read_all() catch e {
     return io.report(2, "care-fee: {e}")
   }
 
   entered = facts.from_json(source) catch e { return io.report(1, "care-fee: {e}") }
   statement = fee.calculate(entered)
-  output = if options.json { "{json.encode(statement)}\n" } else { wording.render(statement) }
+  print(if options.json { "{json.encode(statement)}\n" } else { wording.render(statement) })
+}
+
+// Returns the exit code. The help is printed here too, so that all lost output has the same code.
+fn print(output: Str) -> u8 {
   io.write_stdout(output) catch e { return io.report(3, "care-fee: output was lost: {e}") }
 
   0

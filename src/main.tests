@@ -51,6 +51,13 @@ test "a file that can't be read exits with 2" with scenarios {
   })
 }
 
+test "a wrong option exits with 2" with scenarios {
+  with_tool(() => {
+    expect run_command("--verbose facts.json")
+      == CommandResult { exit_code: 2, stderr: "care-fee: unknown option --verbose (see --help)\n" }
+  })
+}
+
 test "a mistake in the facts is named, and no statement is printed" with scenarios {
   with_tool(() => {
     out_of_range = refusal(`"resident.income": must be 0 to 999999999999999`)

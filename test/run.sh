@@ -42,3 +42,23 @@ expect_text err 'no such file or folder'
 
 expect_exit 0 "$PROGRAM" --help
 expect_text out usage
+
+# Descriptor 3 becomes a pipe whose reader has gone, as after `| head`.
+mkfifo pipe
+true < pipe &
+exec 3> pipe
+wait
+
+to_closed_pipe() { "$@" >&3; }
+to_full_disk() { "$@" > /dev/full; }
+
+for arguments in 'largest.json' '--json largest.json' '--help'; do
+  expect_exit 3 to_closed_pipe "$PROGRAM" $arguments
+  expect_text err '^care-fee: output was lost'
+
+  # Not every system has this device.
+  if [ -c /dev/full ]; then
+    expect_exit 3 to_full_disk "$PROGRAM" $arguments
+    expect_text err '^care-fee: output was lost: .* the disk is full$'
+  fi
+done
