@@ -44,6 +44,70 @@ test "--json prints the statement for another program" with scenarios {
   })
 }
 
+fn on_one_line(text: Str) -> Text { text.words().list().join("") + "\n" }
+
+// Other programs rely on every one of these names. The amounts were worked out by hand.
+test "--json gives each amount its own name" with scenarios {
+  spouse = `"partner": {"relation": "married", "income": 2001, "lives": {"at_home": HOME}}`
+  couple = valid
+    .replace(`02"`, `02", "days_away": 7`)
+    .replace("18000", "32000")
+    .replace("7000}", `7000, "former_home_cost": 2500, "extra_costs": 600}, ` + spouse)
+    .replace("HOME", `{"housing_cost": 10200, "extra_costs": 200}`)
+
+  with_tool(() => {
+    expect run_command("--json", input: couple).stdout == on_one_line("""
+      \{
+        "period": \{"month": "2027-02", "days_away": 7},
+        "charges": [
+          \{"item": "rent", "amount": 7000},
+          \{"item": "meals", "amount": 4000},
+          \{"item": "care", "amount": 3000}
+        ],
+        "reductions": [
+          \{"item": "care", "reason": "ceiling", "amount": 340},
+          \{"item": "care", "reason": "means", "amount": 2660},
+          \{"item": "meals", "reason": "means", "amount": 2799},
+          \{"item": "meals", "reason": "days_away", "amount": 301}
+        ],
+        "due": \{"rent": 7000, "meals": 900, "care": 0},
+        "amount_due": 7900,
+        "determined_by": "means",
+        "means": \{
+          "calculation": "own_income", "income": 32000,
+          "personal_allowance": 5000, "former_home_cost": 2500, "extra_costs": 600,
+          "partner_at_home":
+            \{"allowance": 7300, "housing_cost": 10200, "extra_costs": 200, "income": 2001}
+        },
+        "available_for_care": 0,
+        "due_by_other_calculation": 7900
+      }
+      """)
+  })
+}
+
+test "any statement reads back from JSON" (entered: facts.Facts) {
+  statement = fee.calculate(entered)
+  expect json.decode_strict<fee.Statement>(json.encode(statement)) == statement
+}
+
+test "--json names the price and the ceiling" with scenarios {
+  (care_price, name) = each(("2660", "price"), ("2661", "ceiling"))
+  with_tool(() => {
+    input = valid.replace("3000", care_price).replace("18000", "25000")
+    expect json.parse(run_command("--json", input).stdout).at("determined_by").text() == name
+  })
+}
+
+test "--json names the joint income, and what own income would cost" with scenarios {
+  with_tool(() => {
+    printed = json.parse(run_command("--json", input: example_facts).stdout)
+    expect printed.at("means").at("calculation").text() == "half_of_joint_income"
+    expect printed.at("amount_due").int() == 11_225
+    expect printed.at("due_by_other_calculation").int() == 12_995
+  })
+}
+
 test "a file that can't be read exits with 2" with scenarios {
   with_tool(() => {
     expect run_command("x")
