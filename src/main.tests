@@ -160,3 +160,10 @@ test "the README's example" with scenarios {
     expect run_command("couple.json").stdout.bytes == example_statement
   })
 }
+
+const readme: [u8] = embed "../README.md"
+
+test "the README shows the example as it is" {
+  expect readme.contains(example_facts)
+  expect readme.contains(example_statement)
+}
