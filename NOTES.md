@@ -23,7 +23,10 @@
 7. The statement tells me truly whether the price, the ceiling or my means determined the fee.
 
 ## Other rules
-- When the two income calculations leave the same amount, the resident's own income is used.
+- The income calculation that leaves less to be charged is used, even if both give the same bill.
+  When they leave the same amount, the resident's own income is used.
+- With the joint income, a spouse at home is shown as having half of it. So the statement can say
+  that nothing is needed from the resident, though the spouse's own income is short of their needs.
 - When the joint income is odd, the resident's half is the smaller.
 - Nothing is set aside for a partner in a care home, who gets a statement of their own.
 - The means determine the fee if any charge was reduced for them. Otherwise the ceiling does, if the

@@ -126,19 +126,43 @@ src/guarantees.stet.
   couple's income still covers what a partner at home needs as well.
 - With no days away, the amount due is exactly the cost under the ceiling, or what's left after the
   protected amounts if that's less. Care is reduced first, and rent last.
-- Spouses pay by the cheaper calculation, and having a partner never raises the bill.
+- Spouses pay by the cheaper calculation, and having a partner never raises the bill. The statement
+  names the calculation that was used, and gives exactly what the other one would cost.
 - Days away take exactly their share off meals and care, rounded in the resident's favor, and
   nothing off rent. More days away never cost more.
 - The listed charges less the listed reductions equal the amount due. Each of rent, meals and care
   also adds up by itself.
-- The price, the ceiling or the means is named only when it determined the fee.
+- The listed charges are the prices that were entered. Each listed reduction is exactly what its
+  reason took off that charge, is above zero, and appears once, in the order that it was made.
+- The period and each protected amount are given as they were entered. The counted incomes, what a
+  partner at home lacks, and what's left for the bill and for care are exact.
+- The price, the ceiling or the means is named only when it determined the fee, before days away.
 
-The command is also proved never to panic.
+These hold for the command, and are stated in src/main.stet.
+
+- It never panics.
+- Each exit code is given exactly when its step fails: 2 for reading the options or the input, 1 for
+  reading the facts from that input, and 3 for writing. 0 means that the output was written.
+- Unless it's asked for help, all that it prints is one statement for the facts that it read, as
+  JSON with `--json` and otherwise in words.
+
+The proofs say that the code follows the rules in NOTES.md, and not that a municipality does.
+Nothing has been compared with real decisions. The length of a month comes from Stet's own library.
 
 ## What's only tested
 
-Reading the facts, the printed words and JSON, and the figures that are there to explain the bill:
-the breakdown of the protected amounts, which calculation is named, and what the other one would
-cost. The tests redo every sum on the printed page, for generated facts. The ranges of the amounts
-and of the days away are checked at run time, as the facts are read. Nothing has been compared with
-a municipality's real decisions.
+The proofs leave out how text becomes `Facts`, and how a `Statement` becomes text.
+
+- **Reading the facts.** Tests cover the choice of file, that each name fills its own field, which
+  names may be left out, and that misspelled names and amounts out of range are refused.
+- **The printed words.** For generated facts and for ordinary households, every name and amount on
+  the page is compared with a plain version, and every sum is redone.
+- **The JSON.** One whole statement is compared with one that was worked out by hand, and generated
+  statements have to read back the same.
+- **The messages.** Tests check the words of the usual errors. A script also runs the built command
+  with the largest amounts, a closed pipe and, where the system has /dev/full, a full disk.
+
+## What's checked at run time
+
+The ranges of the amounts and of the days away are checked as the facts are made. `facts.from_json`
+fails on a value that's out of range, and code that builds `Facts` with one panics.
