@@ -220,14 +220,15 @@ pub proof fn the_lines_are_true(facts: Facts) {
   claim left_of(statement, :rent) == statement.due.rent
   claim left_of(statement, :meals) == statement.due.meals
   claim left_of(statement, :care) == statement.due.care
+}
+
+pub proof fn the_reasons_are_true(facts: Facts) {
+  spec statement = calculate(facts)
   claim taken_for(statement.reductions, :ceiling)
     == max(facts.rates.care_price - facts.rates.care_ceiling, 0)
   claim taken_for(statement.reductions, :means)
     == max(cost_with_ceiling(facts) - spare_income(facts), 0)
   claim statement.available_for_care == max(spare_income(facts) - rent_and_meals(facts), 0)
-
-  // Settling the means first keeps the search short.
-  the_means_are_shown_truly(facts)
 }
 
 // Otherwise a charge and its reduction could both be overstated, and the lines would still add up.
