@@ -14,8 +14,8 @@ Municipalities differ in the details, so their decision may differ from this sta
 
 ## The command
 
-    stet build
-    tmp/main examples/couple.json
+    stet build src/care-fee/main.stet -o tmp/care-fee
+    tmp/care-fee examples/couple.json
 
 It reads standard input if no file is named, and `--json` prints the statement for another program.
 It exits with 1 for a mistake in the facts, 2 for a wrong option or a file that can't be read, and
@@ -88,13 +88,14 @@ Amounts are whole kronor a month, from 0 and of up to 15 digits. An unknown name
 
 ## The library
 
-`fee.calculate` takes the `Facts` in src/facts.stet and returns a `Statement`, which
-`wording.render` puts into words. From a file in src/:
+`fee.calculate` takes the `Facts` in facts.stet and returns a `Statement`, which
+`wording.render` puts into words. In your own project, run `stet add DIR local/fee`, where DIR is
+this folder, and then write:
 
 ```stet
 import time
-import ./facts { Facts, Period, Rates, Resident }
-import ./fee
+import local/fee
+import local/fee/facts { Facts, Period, Rates, Resident }
 
 fn main() {
   statement = fee.calculate(Facts {
@@ -118,7 +119,7 @@ This prints `13000 kr, of which 2000 kr is for care`.
 ## What's proved
 
 These hold for the `Statement` that `fee.calculate` returns, whatever the facts. Most are stated in
-src/guarantees.stet.
+guarantees.stet.
 
 - The care fee is never negative, and never above its price, the ceiling, or the income that's left
   after the protected amounts, rent and meals.
@@ -138,7 +139,7 @@ src/guarantees.stet.
   partner at home lacks, and what's left for the bill and for care are exact.
 - The price, the ceiling or the means is named only when it determined the fee, before days away.
 
-These hold for the command, and are stated in src/main.stet.
+These hold for the command, and are stated in src/care-fee/main.stet.
 
 - It never panics.
 - Each exit code is given exactly when its step fails: 2 for reading the options or the input, 1 for

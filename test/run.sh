@@ -1,6 +1,13 @@
 #!/bin/sh
-# Tests the output and exit codes of the built program, $PROGRAM. It runs in an empty folder.
+# Tests the output and exit codes of the built command. It starts in the project's folder.
 set -eu
+
+work=$(mktemp -d)
+trap 'rm -rf "$work"' EXIT
+
+PROGRAM=$work/care-fee
+stet build src/care-fee/main.stet -o "$PROGRAM"
+cd "$work"
 
 # Runs a command, saves what it prints in the files out and err, and checks its exit code.
 expect_exit() {

@@ -1,4 +1,6 @@
 // What a resident or a relative enters. Every amount is for one month.
+pub module
+
 import json { Json }
 import time
 import ./charges { Charges, Kronor }
@@ -40,7 +42,7 @@ pub data Rates {
 pub Facts is Json
 
 // Unknown names are refused, since a misspelled cost would otherwise go unprotected.
-pub fn from_json(source: [u8]) -> Facts { json.decode_strict<Facts>(source) }
+pub fn from_json(source: [u8]) -> Facts fails json.Error { json.decode_strict<Facts>(source) }
 
 pub fn Facts.prices(self) -> Charges {
   Charges { rent: @resident.rent, meals: @rates.meals_price, care: @rates.care_price }

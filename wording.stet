@@ -1,4 +1,6 @@
 // Puts a statement into plain words, for the resident to read.
+pub module
+
 import time
 import unicode
 import ./facts { Period }

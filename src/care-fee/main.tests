@@ -151,8 +151,8 @@ test "input that's cut short is refused" (position: u16) {
   expect facts.from_json(valid.bytes[..Int(position) % valid.size]) fails json.Error { .. }
 }
 
-const example_facts: [u8] = embed "../examples/couple.json"
-const example_statement: [u8] = embed "../examples/couple.txt"
+const example_facts: [u8] = embed "../../examples/couple.json"
+const example_statement: [u8] = embed "../../examples/couple.txt"
 
 test "the README's example" with scenarios {
   scenarios.run(main, autostart: false, () => {
@@ -161,7 +161,7 @@ test "the README's example" with scenarios {
   })
 }
 
-const readme: [u8] = embed "../README.md"
+const readme: [u8] = embed "../../README.md"
 
 test "the README shows the example as it is" {
   expect readme.contains(example_facts)

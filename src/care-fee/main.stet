@@ -4,11 +4,11 @@
 must not panic
 
 import cli
+import fee
 import io
 import json
-import ./facts
-import ./fee
-import ./wording
+import fee/facts
+import fee/wording
 
 // Works out a care home resident's monthly fee from the facts in a JSON file, or on standard input.
 data Options {

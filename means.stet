@@ -1,4 +1,6 @@
 // The means test: how much of the income is protected, and how much can go to the care home.
+pub module
+
 import ./charges { Kronor }
 import ./facts { Facts, Partner }
 

@@ -1,4 +1,5 @@
 // The three charges on a bill, and the ways in which they're reduced.
+pub module
 
 // Whole kronor for one month. Fifteen digits keep every sum exact, and aren't a rule about fees.
 pub type Kronor = Int where 0 <= it <= 999_999_999_999_999

@@ -1,4 +1,6 @@
 // The library's entry point: `calculate` turns a resident's facts into the month's statement.
+pub module
+
 import json { Json }
 import ./charges { Charges, Kronor }
 import ./facts { Facts, Period }
