@@ -89,6 +89,18 @@ test "a married couple is told which income was counted, and what the other woul
   expect own.ends_with("half of your joint income counted, the amount due would be 12 000 kr.\n")
 }
 
+test "a spouse with no income needs all of their costs from the resident's" {
+  spouse = Partner { relation: :married, income: 0, lives: :at_home(Home { housing_cost: 6200 }) }
+  text = text_for(Facts { ..single(28_000), partner: spouse })
+  expect text.contains("  Half of your joint income ")
+  expect printed_total(text, "Needed from your income") == 13_500
+}
+
+fn printed_total(text: Str, label: Str) -> Int? {
+  line = try text.lines().first_where(row => row.starts_with(label))
+  if line.ends_with("  nothing") { 0 } else { printed_amount(line) }
+}
+
 fn printed_amount(line: Str) -> Int? {
   (_, figure) = (try line.strip_suffix(" kr")).cut_text("  ")
   (try figure).chars.filter(c => c.is_digit() or c == '-').map(c => "{c}").join("").to_int()
