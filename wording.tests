@@ -320,3 +320,37 @@ test "the whole page is true for ordinary households" {
     expect_a_true_page(Facts { ..alone, partner })
   }
 }
+
+// The harm: a family hands over what the page says is needed, and one of the two is left short.
+// This goes by the incomes that they really have, whichever calculation was used.
+fn expect_the_page_to_leave_both_enough(facts: Facts) {
+  partner = facts.partner else return
+  :at_home(home) = partner.lives else return
+  page = text_for(facts)
+  handed_over = printed_total(page, "Needed from your income") else panic("it's there")
+  paid = printed_total(page, "Amount due") else panic("it's there")
+
+  partner_needs = facts.rates.partner_allowance + home.housing_cost + home.extra_costs
+  expect partner.income + handed_over == max(partner_needs, partner.income)
+
+  resident = facts.resident
+  resident_needs = facts.rates.personal_allowance + resident.former_home_cost + resident.extra_costs
+  expect paid == 0 or resident.income - paid - handed_over >= resident_needs
+}
+
+test "a couple who follow the page both have enough" (facts: Facts, partner: Partner, home: Home) {
+  at_home = Partner { ..partner, lives: :at_home(home) }
+  expect_the_page_to_leave_both_enough(Facts { ..facts, partner: at_home })
+}
+
+test "an ordinary couple who follow the page both have enough" {
+  partner = Partner {
+    relation: each(Relation.all),
+    income: each(0, 9000, 13_500, 13_501, 13_502, 30_000),
+    lives: :at_home(Home { housing_cost: 6001, extra_costs: 200 }),
+  }
+
+  for thousands in 0..=40 {
+    expect_the_page_to_leave_both_enough(Facts { ..single(thousands * 1000), partner })
+  }
+}
