@@ -16,7 +16,8 @@
 1. My care fee is never above the ceiling, or above what's left of my income after the protected
    amounts, rent and meals. No charge is ever negative.
 2. The bill never eats into my personal allowance or my other protected costs.
-3. The bill never takes money that my partner at home needs to live on.
+3. The bill never takes money that my partner at home needs to live on, and the statement tells me
+   how much of my income they need, whichever calculation was used.
 4. As a couple, we get the permitted income calculation that costs us least.
 5. The listed charges less the listed reductions are the amount due, to the krona.
 6. Days away never cost me more, and I pay for no meals or care in a month that I'm wholly away.
@@ -25,8 +26,8 @@
 ## Other rules
 - The income calculation that leaves less to be charged is used, even if both give the same bill.
   When they leave the same amount, the resident's own income is used.
-- With the joint income, a spouse at home is shown as having half of it. So the statement can say
-  that nothing is needed from the resident, though the spouse's own income is short of their needs.
+- With the joint income, what a spouse at home needs comes out of their half, and isn't also set
+  aside from the resident's half.
 - When the joint income is odd, the resident's half is the smaller.
 - Nothing is set aside for a partner in a care home, who gets a statement of their own.
 - The means determine the fee if any charge was reduced for them. Otherwise the ceiling does, if the

@@ -66,8 +66,10 @@ Left for care                      700 kr
 Your partner at home
   Living allowance               7 300 kr
   Housing                        6 200 kr
-  Their half of the income     -17 000 kr
-Needed from your income           nothing
+  Their income                 -13 000 kr
+Needed from your income            500 kr
+  Yours, counted as theirs      -4 000 kr
+To set aside from your half       nothing
 
 Your means determined the fee: it was reduced to what you can pay.
 With your own income counted, the amount due would be 12 995 kr.
@@ -125,6 +127,8 @@ guarantees.stet.
   after the protected amounts, rent and meals.
 - Either nothing is due, or the resident keeps the allowance and the other protected costs, and the
   couple's income still covers what a partner at home needs as well.
+- The statement gives exactly what a partner at home needs from the resident, on top of their own
+  income. If anything is due, the resident can pay both and still keep the protected amounts.
 - With no days away, the amount due is exactly the cost under the ceiling, or what's left after the
   protected amounts if that's less. Care is reduced first, and rent last.
 - Spouses pay by the cheaper calculation, and having a partner never raises the bill. The statement

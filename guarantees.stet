@@ -120,6 +120,19 @@ pub proof fn partner_at_home_keeps_enough(facts: Facts) {
   }
 }
 
+// If the resident hands over what the statement says is needed, each has enough of their own.
+pub proof fn following_the_statement_leaves_both_enough(facts: Facts) {
+  spec statement = calculate(facts)
+  spec paid = statement.amount_due
+  claim if facts.partner is some(partner) and partner.lives is :at_home(home) {
+    statement.means.partner_at_home is some(budget)
+      and partner.income + budget.needed_from_resident()
+        == max(partner_needs(facts, home), partner.income)
+      and (paid == 0
+        or facts.resident.income - paid - budget.needed_from_resident() >= resident_needs(facts))
+  }
+}
+
 pub proof fn the_other_calculation_is_never_cheaper(facts: Facts) {
   spec statement = calculate(facts)
   claim (statement.due_by_other_calculation is not none) == is_married(facts)
@@ -299,6 +312,7 @@ pub proof fn the_partners_budget_is_shown_truly(facts: Facts) {
       and budget.housing_cost == home.housing_cost
       and budget.extra_costs == home.extra_costs
       and budget.income == partner_income(facts, shown.calculation)
+      and budget.own_income == partner.income
       and budget.shortfall() == partner_lacks(facts, shown.calculation)
   } else {
     shown.partner_at_home is none

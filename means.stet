@@ -21,6 +21,7 @@ pub data PartnerBudget {
   housing_cost: Kronor,
   extra_costs: Kronor,
   income: Kronor,  // As the calculation counts it.
+  own_income: Kronor,
 }
 
 // `other` is the calculation that wasn't used, if the couple had a choice.
@@ -73,12 +74,17 @@ fn partner_budget(facts: Facts, partner: Partner, income: Kronor) -> PartnerBudg
     housing_cost: home.housing_cost,
     extra_costs: home.extra_costs,
     income,
+    own_income: partner.income,
   }
 }
 
-pub fn PartnerBudget.shortfall(self) -> Int {
-  max(@allowance + @housing_cost + @extra_costs - @income, 0)
-}
+fn PartnerBudget.needs(self) -> Int { @allowance + @housing_cost + @extra_costs }
+
+// What has to be set aside from the income that's counted as the resident's.
+pub fn PartnerBudget.shortfall(self) -> Int { max(@needs() - @income, 0) }
+
+// What the resident really has to hand over, since counting a joint income moves no money.
+pub fn PartnerBudget.needed_from_resident(self) -> Int { max(@needs() - @own_income, 0) }
 
 // The resident's income makes up whatever a partner at home lacks.
 pub fn Means.partner_support(self) -> Int {

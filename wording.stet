@@ -78,8 +78,15 @@ fn partner_rows(budget: PartnerBudget, calculation: Calculation) -> List<Row> {
   ]
 
   if budget.extra_costs > 0 { rows.push(addition("Extra costs", budget.extra_costs)) }
-  rows.push(deduction(partner_income_label(calculation), budget.income))
-  rows.push(remainder("Needed from your income", budget.shortfall()))
+  rows.push(deduction("Their income", budget.own_income))
+  rows.push(remainder("Needed from your income", budget.needed_from_resident()))
+
+  // This shows why that amount isn't also taken off the resident's half.
+  if calculation == :half_of_joint_income and budget.needed_from_resident() > 0 {
+    rows.push(addition("Yours, counted as theirs", budget.own_income - budget.income))
+    rows.push(remainder("To set aside from your half", budget.shortfall()))
+  }
+
   rows
 }
 
@@ -114,11 +121,6 @@ table reason_words(reason: Reason) -> Str {
 table income_label(calculation: Calculation) -> Str {
   :own_income           => "Your income"
   :half_of_joint_income => "Half of your joint income"
-}
-
-table partner_income_label(calculation: Calculation) -> Str {
-  :own_income           => "Their income"
-  :half_of_joint_income => "Their half of the income"
 }
 
 table other_calculation(used: Calculation) -> Str {

@@ -240,14 +240,17 @@ fn expected_partner(facts: Facts, statement: Statement) -> List<Text> {
   ]
 
   if home.extra_costs > 0 { lines.push("  Extra costs | {plus(home.extra_costs)}") }
-  if is_joint(statement) {
-    half = (facts.resident.income + partner.income).ceil_div(2)
-    lines.push("  Their half of the income | {minus(half)}")
-  } else {
-    lines.push("  Their income | {minus(partner.income)}")
+  lacking = facts.rates.partner_allowance + home.housing_cost + home.extra_costs - partner.income
+  lines.push("  Their income | {minus(partner.income)}")
+  lines.push("Needed from your income | {or_nothing(max(lacking, 0))}")
+  if is_joint(statement) and lacking > 0 {
+    lines.push(
+      "  Yours, counted as theirs | {minus(facts.resident.income - statement.means.income)}"
+    )
+    lines.push("To set aside from your half | {or_nothing(statement.means.partner_support())}")
   }
 
-  lines + ["Needed from your income | {or_nothing(statement.means.partner_support())}"]
+  lines
 }
 
 fn expected_ending(statement: Statement) -> List<Text> {

@@ -23,8 +23,10 @@ Left for care                      700 kr
 Your partner at home
   Living allowance               7 300 kr
   Housing                        6 200 kr
-  Their half of the income     -17 000 kr
-Needed from your income           nothing
+  Their income                 -13 000 kr
+Needed from your income            500 kr
+  Yours, counted as theirs      -4 000 kr
+To set aside from your half       nothing
 
 Your means determined the fee: it was reduced to what you can pay.
 With your own income counted, the amount due would be 12 995 kr.

@@ -76,8 +76,10 @@ test "--json gives each amount its own name" with scenarios {
         "means": \{
           "calculation": "own_income", "income": 32000,
           "personal_allowance": 5000, "former_home_cost": 2500, "extra_costs": 600,
-          "partner_at_home":
-            \{"allowance": 7300, "housing_cost": 10200, "extra_costs": 200, "income": 2001}
+          "partner_at_home": \{
+            "allowance": 7300, "housing_cost": 10200, "extra_costs": 200,
+            "income": 2001, "own_income": 2001
+          }
         },
         "available_for_care": 0,
         "due_by_other_calculation": 7900
@@ -103,6 +105,8 @@ test "--json names the joint income, and what own income would cost" with scenar
   with_tool(() => {
     printed = json.parse(run_command("--json", input: example_facts).stdout)
     expect printed.at("means").at("calculation").text() == "half_of_joint_income"
+    expect printed.at("means").at("partner_at_home").at("income").int() == 17_000
+    expect printed.at("means").at("partner_at_home").at("own_income").int() == 13_000
     expect printed.at("amount_due").int() == 11_225
     expect printed.at("due_by_other_calculation").int() == 12_995
   })
