@@ -105,3 +105,10 @@ test "a slip that would leave a partner unprotected is refused" {
 test "an amount that's given twice is refused" {
   expect refusal_of_changed(`"rent": 2`, `"rent": 2, "rent": 3`) == `"resident.rent": appears twice`
 }
+
+const how_to_write_lives =
+  `"partner.lives": must be "in_care" or {"at_home": {"housing_cost": AMOUNT}}`
+
+test "a partner at home with no costs is refused in words that say what to write" {
+  expect refusal_of_changed(at_home, `"at_home"`) == how_to_write_lives
+}
