@@ -112,3 +112,25 @@ const how_to_write_lives =
 test "a partner at home with no costs is refused in words that say what to write" {
   expect refusal_of_changed(at_home, `"at_home"`) == how_to_write_lives
 }
+
+test "every wrong shape of lives is answered with the right ones" {
+  name = each("at_home", "in_care", "housing_cost")
+  wrong = each(
+    "\"{name} \"",
+    "[\"{name}\"]",
+    "\{\"{name}\": true}",
+    "\{\"{name}\": 6}",
+    "\{\"{name}\": []}",
+    `{}`,
+    "6",
+    `{"at_home": {"housing_cost": 6}, "in_care": false}`,
+  )
+  expect refusal_of_changed(at_home, wrong) == how_to_write_lives
+}
+
+test "each way to write lives that a refusal offers is accepted" {
+  (_, offered) = refusal_of_changed(at_home, `"home"`).cut_text("must be ")
+  for way in (offered else panic("it says what to write")).split_text(" or ") {
+    expect refusal_of_changed(at_home, way.replace("AMOUNT", "6")) == "it was accepted"
+  }
+}
