@@ -42,7 +42,25 @@ pub data Rates {
 pub Facts is Json
 
 // Unknown names are refused, since a misspelled cost would otherwise go unprotected.
-pub fn from_json(source: [u8]) -> Facts fails json.Error { json.decode_strict<Facts>(source) }
+pub fn from_json(source: [u8]) -> Facts fails json.Error {
+  json.decode_strict<Facts>(source) catch e {
+    if not is_misshapen_residence(e) { fail e }
+
+    // The usual message offers a bare "at_home", which is refused too.
+    fail json.Error {
+      ..e,
+      path: "partner.lives",
+      reason: `must be "in_care" or {"at_home": {"housing_cost": AMOUNT}}`,
+    }.with_logged_path("partner.lives")
+  }
+}
+
+// A mistake in one of the home's own amounts has a clear message already.
+fn is_misshapen_residence(e: json.Error) -> Bool {
+  e.cause == :invalid
+    and (e.path == "partner.lives" or e.path.starts_with("partner.lives."))
+    and not e.path.starts_with("partner.lives.at_home.")
+}
 
 pub fn Facts.prices(self) -> Charges {
   Charges { rent: @resident.rent, meals: @rates.meals_price, care: @rates.care_price }

@@ -134,3 +134,11 @@ test "each way to write lives that a refusal offers is accepted" {
     expect refusal_of_changed(at_home, way.replace("AMOUNT", "6")) == "it was accepted"
   }
 }
+
+test "a mistake beside lives, or inside at_home, keeps its own message" {
+  expect refusal_of_changed(`"lives"`, `"lives_at"`).ends_with("Did you mean lives?")
+  expect refusal_of_changed(`"housing_cost": 6`, `"housing_cost": "6"`)
+    == `"partner.lives.at_home.housing_cost": must be a whole number`
+  expect refusal_of_changed(`"extra_costs": 7`, `"extra_cost": 7`)
+    .ends_with("Did you mean extra_costs?")
+}

@@ -33,6 +33,14 @@ test "the facts come from a file or from standard input" with scenarios {
   })
 }
 
+test "long input is read to its end" with scenarios {
+  padding = " ".repeat(200_000)
+  with_tool(() => {
+    expect run_command("", input: padding + valid) == run_command("facts.json")
+    expect run_command("", input: "{valid}{padding}{valid}").exit_code == 1
+  })
+}
+
 test "--json prints the statement for another program" with scenarios {
   with_tool(() => {
     printed = json.parse(run_command("--json facts.json").stdout)
@@ -163,6 +171,17 @@ test "the README's example" with scenarios {
     scenarios.write_file("couple.json", example_facts)
     expect run_command("couple.json").stdout.bytes == example_statement
   })
+}
+
+test "a slip of one byte can change nothing but a number" (position: u16, byte: u8) {
+  at = Int(position) % example_facts.size
+  var damaged: List<u8> = copy example_facts
+  damaged[at] = byte
+
+  entered = facts.from_json(damaged) catch _ { return }
+  expect byte.is_digit()
+    or example_facts[at].is_digit()
+    or entered == facts.from_json(example_facts)
 }
 
 const readme: [u8] = embed "../../README.md"
