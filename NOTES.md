@@ -10,7 +10,14 @@
 - **What does a day away take off?** We take that day's share of the calendar month off meals and
   care, after all other reductions, from the first day and whatever the reason. Rent is still due.
   Municipalities differ: some count thirtieths, or have waiting days. A resident whose meals were
-  already reduced gets less back for buying food while away, and can enter that as an extra cost.
+  already reduced gets less back, or nothing, and the personal allowance has no part for food.
+  Should it be raised for the days away? For now, such food is protected only as an extra cost.
+- **Should days away change what "determined the fee"?** We name what determined a full month's fee.
+  So a resident who is away all month, and pays just the full rent, may still be told that the
+  ceiling or their means did. The alternative is to name the price then.
+- **Must two spouses who are both in care use the same calculation?** We choose for each alone. With
+  incomes of 22 000 and 10 000, they're counted as having 16 000 and 10 000. The alternative is one
+  calculation for both, which can cost them more.
 
 ## Rules that must always hold
 1. My care fee is never above the ceiling, or above what's left of my income after the protected
@@ -31,6 +38,6 @@
 - When the joint income is odd, the resident's half is the smaller.
 - Nothing is set aside for a partner in a care home, who gets a statement of their own.
 - The means determine the fee if any charge was reduced for them. Otherwise the ceiling does, if the
-  price of care is above it, and otherwise the price. Days away don't change which it is.
+  price of care is above it, and otherwise the price.
 - A statement covers a whole calendar month. Moving in or out during one doesn't lower the rent.
 - A reduction of zero isn't listed.

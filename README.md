@@ -145,7 +145,7 @@ guarantees.stet.
 
 These hold for the command, and are stated in src/care-fee/main.stet.
 
-- It never panics.
+- It never panics, as long as the input fits in memory.
 - Each exit code is given exactly when its step fails: 2 for reading the options or the input, 1 for
   reading the facts from that input, and 3 for writing. 0 means that the output was written.
 - Unless it's asked for help, all that it prints is one statement for the facts that it read, as
@@ -159,15 +159,20 @@ Nothing has been compared with real decisions. The length of a month comes from 
 The proofs leave out how text becomes `Facts`, and how a `Statement` becomes text.
 
 - **Reading the facts.** Tests cover the choice of file, that each name fills its own field, which
-  names may be left out, and that misspelled names and amounts out of range are refused.
+  names may be left out, long and damaged input, and that misspelled names and amounts out of range
+  are refused.
 - **The printed words.** For generated facts and for ordinary households, every name and amount on
-  the page is compared with a plain version, and every sum is redone.
+  the page is compared with a plain version, and every sum is redone. A couple who follow the page
+  both have to be left with enough.
 - **The JSON.** One whole statement is compared with one that was worked out by hand, and generated
   statements have to read back the same.
 - **The messages.** Tests check the words of the usual errors. A script also runs the built command
   with the largest amounts, a closed pipe and, where the system has /dev/full, a full disk.
+- **Using the library.** A script adds it to a new project, and runs the example above there.
 
 ## What's checked at run time
 
 The ranges of the amounts and of the days away are checked as the facts are made. `facts.from_json`
 fails on a value that's out of range, and code that builds `Facts` with one panics.
+
+A `Statement` that's read back from JSON is checked to add up, but not to follow the other rules.

@@ -1,5 +1,6 @@
 // What a family can rely on, proved for every input. These are stated on the facts as they were
-// entered, and share no helper with the calculation, so that one slip can't change both.
+// entered. They share only the length of a month with the calculation, so that one slip can't
+// change both.
 import time
 import ./charges { Kronor }
 import ./facts { Facts, Home }
