@@ -132,3 +132,49 @@ test "the other calculation has the same protected costs and days away" {
   expect statement.amount_due == 7000 + 1900 / 2
   expect statement.due_by_other_calculation == 7000 + 4000 / 2 + 900 / 2
 }
+
+// With these rates, the ceiling always takes 440 off care, and the rent takes an income of 11,700.
+fn away(month: time.YearMonth, days_away: Int, income: Kronor) -> Facts {
+  Facts {
+    period: Period { month, days_away },
+    resident: Resident { income, rent: 6800 },
+    rates: Rates {
+      meals_price: 4200,
+      care_price: 3100,
+      care_ceiling: 2660,
+      personal_allowance: 4900,
+      partner_allowance: 7300,
+    },
+  }
+}
+
+const april = time.YearMonth { year: 2027, month: 4 }
+const above_ceiling = Reduction { item: :care, reason: :ceiling, amount: 440 }
+
+test "in a month wholly away, the price is named if the whole rent is due" {
+  statement = calculate(away(april, 30, income: each(17_000, 40_000, 11_700)))
+  expect statement.amount_due == 6800
+  expect statement.determined_by == :price
+}
+
+test "in a month wholly away, the means are named if they lowered the rent" {
+  (income, amount_due) = each((11_000, 6100), (11_699, 6799))
+  statement = calculate(away(april, 30, income))
+  expect statement.amount_due == amount_due
+  expect statement.determined_by == :means
+}
+
+test "a month wholly away still lists what the ceiling and the means took off" {
+  expect calculate(away(april, 30, income: 17_000)).reductions == [
+    above_ceiling,
+    Reduction { item: :care, reason: :means, amount: 1560 },
+    Reduction { item: :care, reason: :days_away, amount: 1100 },
+    Reduction { item: :meals, reason: :days_away, amount: 4200 },
+  ]
+}
+
+test "with one day at the home, what determined the full month's fee is named" {
+  statement = calculate(away(april, 29, income: 17_000))
+  expect statement.amount_due == 6976
+  expect statement.determined_by == :means
+}
