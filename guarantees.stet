@@ -54,6 +54,12 @@ spec fn spare_income(facts: Facts) -> Int {
   if is_married(facts) { min(own, spare_by(facts, :half_of_joint_income)) } else { own }
 }
 
+spec fn days_in_month(facts: Facts) -> Int {
+  time.days_in_month(facts.period.month.year, facts.period.month.month)
+}
+
+spec fn is_wholly_away(facts: Facts) -> Bool { facts.period.days_away == days_in_month(facts) }
+
 spec fn rent_and_meals(facts: Facts) -> Int { facts.resident.rent + facts.rates.meals_price }
 
 spec fn cost_with_ceiling(facts: Facts) -> Int {
@@ -90,7 +96,7 @@ spec fn after_means(facts: Facts, item: Item, spare: Int) -> Int {
 
 spec fn after_days_away(facts: Facts, item: Item, spare: Int) -> Int {
   monthly = after_means(facts, item, spare)
-  days = time.days_in_month(facts.period.month.year, facts.period.month.month)
+  days = days_in_month(facts)
   if item == :rent { monthly } else { monthly * (days - facts.period.days_away) / days }
 }
 
@@ -202,12 +208,24 @@ pub proof fn the_determiner_is_true(facts: Facts) {
   }
 }
 
+// Only rent is due in a month wholly away, so a limit is named exactly when it lowered the rent.
+pub proof fn no_idle_limit_is_named_when_wholly_away(facts: Facts) {
+  require is_wholly_away(facts)
+
+  spec statement = calculate(facts)
+  claim match statement.determined_by {
+    :price => statement.amount_due == facts.resident.rent
+    :ceiling => false
+    :means => statement.amount_due < facts.resident.rent
+  }
+}
+
 // This carries the rules about a month with no days away over to every other month.
 pub proof fn days_away_take_off_their_share(present: Facts, away: Facts) {
   require present.period.days_away == 0, present.period.month == away.period.month
   require away == Facts { ..present, period: away.period }
 
-  spec days = time.days_in_month(away.period.month.year, away.period.month.month)
+  spec days = days_in_month(away)
   spec days_present = days - away.period.days_away
   spec full = calculate(present).due
   spec due = calculate(away).due

@@ -357,3 +357,16 @@ test "an ordinary couple who follow the page both have enough" {
     expect_the_page_to_leave_both_enough(Facts { ..single(thousands * 1000), partner })
   }
 }
+
+// The harm: the page blames a limit for a bill that it didn't change. This goes by the page alone.
+test "in a month wholly away, the page names a limit only if the rent was lowered" (facts: Facts) {
+  page =
+    text_for(Facts { ..facts, period: Period { ..facts.period, days_away: facts.period.days() } })
+  expected = if printed_total(page, "Amount due") == facts.resident.rent {
+    "The price determined the fee: you were away all month, so only the rent is due."
+  } else {
+    "Your means determined the fee: it was reduced to what you can pay."
+  }
+
+  expect page.lines().filter(line => line.contains("determined")).join("\n") == expected
+}
