@@ -12,9 +12,6 @@
   Municipalities differ: some count thirtieths, or have waiting days. A resident whose meals were
   already reduced gets less back, or nothing, and the personal allowance has no part for food.
   Should it be raised for the days away? For now, such food is protected only as an extra cost.
-- **Should days away change what "determined the fee"?** We name what determined a full month's fee.
-  So a resident who is away all month, and pays just the full rent, may still be told that the
-  ceiling or their means did. The alternative is to name the price then.
 - **Must two spouses who are both in care use the same calculation?** We choose for each alone. With
   incomes of 22 000 and 10 000, they're counted as having 16 000 and 10 000. The alternative is one
   calculation for both, which can cost them more.
@@ -29,6 +26,8 @@
 5. The listed charges less the listed reductions are the amount due, to the krona.
 6. Days away never cost me more, and I pay for no meals or care in a month that I'm wholly away.
 7. The statement tells me truly whether the price, the ceiling or my means determined the fee.
+8. In a month wholly away, I'm never told that the ceiling or my means determined a bill that's just
+   the full rent.
 
 ## Other rules
 - The income calculation that leaves less to be charged is used, even if both give the same bill.
@@ -37,7 +36,9 @@
   aside from the resident's half.
 - When the joint income is odd, the resident's half is the smaller.
 - Nothing is set aside for a partner in a care home, who gets a statement of their own.
-- The means determine the fee if any charge was reduced for them. Otherwise the ceiling does, if the
-  price of care is above it, and otherwise the price.
+- In a month wholly away, the price determines the fee if the whole rent is due, and otherwise the
+  means do. What the ceiling and the means took off meals and care is still listed.
+- In any other month, the means determine the fee if any charge was reduced for them. Otherwise the
+  ceiling does, if the price of care is above it, and otherwise the price.
 - A statement covers a whole calendar month. Moving in or out during one doesn't lower the rent.
 - A reduction of zero isn't listed.

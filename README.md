@@ -141,7 +141,9 @@ guarantees.stet.
   reason took off that charge, is above zero, and appears once, in the order that it was made.
 - The period and each protected amount are given as they were entered. The counted incomes, what a
   partner at home lacks, and what's left for the bill and for care are exact.
-- The price, the ceiling or the means is named only when it determined the fee, before days away.
+- In a month wholly away, the price is named if the whole rent is due, and otherwise the means. In
+  any other, the price, the ceiling or the means is named only when it determined the fee, before
+  days away.
 
 These hold for the command, and are stated in src/care-fee/main.stet.
 

@@ -67,3 +67,5 @@ pub fn Facts.prices(self) -> Charges {
 }
 
 pub fn Period.days(self) -> Int { time.days_in_month(@month.year, @month.month) }
+
+pub fn Period.is_wholly_away(self) -> Bool { @days_away == @days() }

@@ -11,7 +11,8 @@ pub type Reason = ceiling | means | days_away
 pub data Charge { item: Item, amount: Kronor }
 pub data Reduction { item: Item, reason: Reason, amount: Kronor }
 
-// The last limit that lowered the full month's fee, or the price if none did.
+// The last limit that lowered the full month's fee, or the price if none did. In a month wholly
+// away, only the rent counts.
 pub type Determiner = price | ceiling | means
 
 pub type Statement {
@@ -35,7 +36,8 @@ data Steps { prices: Charges, capped: Charges, affordable: Charges, due: Charges
 
 pub fn calculate(facts: Facts) -> Statement {
   Assessment { used, other } = means.assess(facts)
-  Steps { prices, capped, affordable, due } = reduce(facts, used)
+  steps = reduce(facts, used)
+  Steps { prices, capped, affordable, due } = steps
 
   Statement {
     period: facts.period,
@@ -49,7 +51,7 @@ pub fn calculate(facts: Facts) -> Statement {
       + reductions(:days_away, affordable, due),
     due,
     amount_due: due.total(),
-    determined_by: determiner(prices, capped, affordable),
+    determined_by: determiner(facts.period, steps),
     means: used,
     available_for_care: max(used.available() - prices.rent - prices.meals, 0),
     due_by_other_calculation: other.map(assessed => reduce(facts, assessed).due.total()),
@@ -66,7 +68,12 @@ fn reduce(facts: Facts, assessed: Means) -> Steps {
   Steps { prices, capped, affordable, due }
 }
 
-fn determiner(prices: Charges, capped: Charges, affordable: Charges) -> Determiner {
+fn determiner(period: Period, steps: Steps) -> Determiner {
+  Steps { prices, capped, affordable, due } = steps
+  if period.is_wholly_away() {
+    return if due.rent == prices.rent { :price } else { :means }
+  }
+
   if affordable != capped { :means } else if capped != prices { :ceiling } else { :price }
 }
 

@@ -200,10 +200,12 @@ pub proof fn care_is_reduced_first_and_rent_last(facts: Facts) {
 }
 
 pub proof fn the_determiner_is_true(facts: Facts) {
-  spec can_afford = spare_income(facts) >= cost_with_ceiling(facts)
+  spec cost = if is_wholly_away(facts) { facts.resident.rent } else { cost_with_ceiling(facts) }
+  spec can_afford = spare_income(facts) >= cost
+  spec is_capped = not is_wholly_away(facts) and facts.rates.care_price > facts.rates.care_ceiling
   claim match calculate(facts).determined_by {
-    :price => can_afford and facts.rates.care_price <= facts.rates.care_ceiling
-    :ceiling => can_afford and facts.rates.care_price > facts.rates.care_ceiling
+    :price => can_afford and not is_capped
+    :ceiling => can_afford and is_capped
     :means => not can_afford
   }
 }

@@ -4,7 +4,7 @@ pub module
 import time
 import unicode
 import ./facts { Period }
-import ./fee { Determiner, Item, Reason, Statement }
+import ./fee { Item, Reason, Statement }
 import ./means { Calculation, PartnerBudget }
 
 type Row = List<Text>
@@ -17,7 +17,7 @@ pub fn render(statement: Statement) -> Text {
   }
 
   var text = "{heading(statement.period)}\n\n{unicode.format_table(rows, [:left, :right])}\n"
-  text.add("{explanation(statement.determined_by)}\n")
+  text.add("{explanation(statement)}\n")
   if statement.due_by_other_calculation is some(amount) {
     text.add("{other_calculation(calculation)}, the amount due would be {kronor(amount)}.\n")
   }
@@ -128,8 +128,12 @@ table other_calculation(used: Calculation) -> Str {
   :half_of_joint_income => "With your own income counted"
 }
 
-table explanation(determiner: Determiner) -> Str {
-  :price   => "The price determined the fee: it is within the ceiling and your means."
-  :ceiling => "The ceiling determined the fee: the price of care is above it."
-  :means   => "Your means determined the fee: it was reduced to what you can pay."
+fn explanation(statement: Statement) -> Str {
+  match statement.determined_by {
+    :price if statement.period.is_wholly_away() =>
+      "The price determined the fee: you were away all month, so only the rent is due."
+    :price => "The price determined the fee: it is within the ceiling and your means."
+    :ceiling => "The ceiling determined the fee: the price of care is above it."
+    :means => "Your means determined the fee: it was reduced to what you can pay."
+  }
 }

@@ -256,6 +256,8 @@ fn expected_partner(facts: Facts, statement: Statement) -> List<Text> {
 fn expected_ending(statement: Statement) -> List<Text> {
   var lines = List<Text>()
   lines.push(match statement.determined_by {
+    :price if statement.period.days_away == statement.period.month.last_day().day =>
+      "The price determined the fee: you were away all month, so only the rent is due."
     :price => "The price determined the fee: it is within the ceiling and your means."
     :ceiling => "The ceiling determined the fee: the price of care is above it."
     :means => "Your means determined the fee: it was reduced to what you can pay."
