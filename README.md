@@ -87,6 +87,7 @@ Amounts are whole kronor a month, from 0 and of up to 15 digits. An unknown name
 | `care_ceiling` | The highest care fee (*maxtaxa*) |
 | `personal_allowance` | What the resident keeps after rent, meals and care: the minimum amount (*minimibelopp*), less the part for food and anything else that the home provides |
 | `partner_allowance` | What a partner at home keeps after housing: the minimum amount for someone living alone |
+| `food_allowance` | The part of the minimum amount that's for food, which you left out of `personal_allowance`. Enter it for a whole month, however many days are away. Optional, but without it nothing is protected for food |
 
 ## The library
 

@@ -37,6 +37,7 @@ pub data Rates {
   care_ceiling: Kronor,
   personal_allowance: Kronor,  // What a resident keeps after paying for rent, meals and care.
   partner_allowance: Kronor,   // What a partner at home keeps after paying for housing.
+  food_allowance: Kronor = 0,  // The part of the minimum amount that's for food.
 }
 
 pub Facts is Json

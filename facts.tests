@@ -9,7 +9,7 @@ const complete = """
     },
     "rates": \{
       "meals_price": 8, "care_price": 9, "care_ceiling": 10,
-      "personal_allowance": 11, "partner_allowance": 12
+      "personal_allowance": 11, "partner_allowance": 12, "food_allowance": 13
     }
   }
   """
@@ -41,6 +41,7 @@ test "each name is read into its own field" {
       care_ceiling: 10,
       personal_allowance: 11,
       partner_allowance: 12,
+      food_allowance: 13,
     },
   }
 
@@ -49,8 +50,14 @@ test "each name is read into its own field" {
 }
 
 test "an optional number that's left out is zero" {
-  (name, value) =
-    each(("days_away", 29), ("former_home_cost", 3), ("extra_costs", 4), ("extra_costs", 7))
+  (name, value) = each(
+    ("days_away", 29),
+    ("former_home_cost", 3),
+    ("extra_costs", 4),
+    ("extra_costs", 7),
+    ("food_allowance", 13),
+  )
+
   entry = ", \"{name}\": {value}"
   expect read_changed(entry, "") == read_changed(entry, ", \"{name}\": 0")
 }
@@ -89,6 +96,7 @@ test "no amount may be negative, or have more than 15 digits" {
     ("rates", "care_ceiling", 10),
     ("rates", "personal_allowance", 11),
     ("rates", "partner_allowance", 12),
+    ("rates", "food_allowance", 13),
   )
 
   wrong = each(-1, 1_000_000_000_000_000)

@@ -140,6 +140,8 @@ test "a mistake in the facts is named, and no statement is printed" with scenari
     expect run_changed("18000", "-1") == out_of_range
     expect run_changed("18000", "1000000000000000") == out_of_range
     expect run_changed("18000", "18000.50") == refusal(`"resident.income": must be a whole number`)
+    expect run_changed("7300", `7300, "food_allowance": -1`)
+      == refusal(`"rates.food_allowance": must be 0 to 999999999999999`)
     expect run_changed(`, "rent": 7000`, "") == refusal(`"resident.rent": is needed`)
     expect run_changed(`7000`, `7000, "extra_cost": 1`)
       == refusal(`"resident": line 3: extra_cost isn't allowed here. Did you mean extra_costs?`)
