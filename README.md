@@ -7,7 +7,9 @@ rent, meals and care in one month, and says why. It:
    Spouses get the better of two calculations: the resident's own income, or half of their joint one
 2. lowers the price of care to the ceiling
 3. reduces care, then meals, then rent, until the rest of the income covers the bill
-4. takes the days away off meals and care.
+4. takes the days away off meals and care
+5. reduces care, then meals, then rent again, if the resident would be short of money for food on
+   those days.
 
 Municipalities differ in the details, so their decision may differ from this statement.
 [NOTES.md](NOTES.md) lists the choices made here.

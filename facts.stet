@@ -67,6 +67,11 @@ pub fn Facts.prices(self) -> Charges {
   Charges { rent: @resident.rent, meals: @rates.meals_price, care: @rates.care_price }
 }
 
+// What the resident needs for food on the days away, rounded up in their favor.
+pub fn Facts.food_money(self) -> Kronor {
+  (@rates.food_allowance * @period.days_away).ceil_div(@period.days())
+}
+
 pub fn Period.days(self) -> Int { time.days_in_month(@month.year, @month.month) }
 
 pub fn Period.is_wholly_away(self) -> Bool { @days_away == @days() }

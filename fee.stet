@@ -7,12 +7,12 @@ import ./facts { Facts, Period }
 import ./means { Assessment, Means }
 
 pub type Item = rent | meals | care
-pub type Reason = ceiling | means | days_away
+pub type Reason = ceiling | means | days_away | food
 pub data Charge { item: Item, amount: Kronor }
 pub data Reduction { item: Item, reason: Reason, amount: Kronor }
 
-// The last limit that lowered the full month's fee, or the price if none did. In a month wholly
-// away, only the rent counts.
+// The last limit that lowered the fee, or the price if none did. A reduction for food counts as the
+// means. In a month wholly away, only the rent counts.
 pub type Determiner = price | ceiling | means
 
 pub type Statement {
@@ -25,6 +25,7 @@ pub type Statement {
   pub readonly means: Means,
   pub readonly available_for_care: Kronor,      // After the protected amounts, rent and meals.
   pub readonly due_by_other_calculation: Int?,  // None unless a couple had a choice.
+  pub readonly protected_for_food: Kronor = 0,  // On the days away. Older statements leave it out.
 }
   claim @charges.sum(line => line.amount) - @reductions.sum(line => line.amount) == @amount_due
   claim @amount_due == @due.rent + @due.meals + @due.care
@@ -32,12 +33,18 @@ pub type Statement {
 pub Statement is Json
 
 // The charges as they stand after each step.
-data Steps { prices: Charges, capped: Charges, affordable: Charges, due: Charges }
+data Steps {
+  prices: Charges,
+  capped: Charges,
+  affordable: Charges,
+  prorated: Charges,
+  due: Charges,
+}
 
 pub fn calculate(facts: Facts) -> Statement {
   Assessment { used, other } = means.assess(facts)
   steps = reduce(facts, used)
-  Steps { prices, capped, affordable, due } = steps
+  Steps { prices, capped, affordable, prorated, due } = steps
 
   Statement {
     period: facts.period,
@@ -48,13 +55,15 @@ pub fn calculate(facts: Facts) -> Statement {
     ],
     reductions: reductions(:ceiling, prices, capped)
       + reductions(:means, capped, affordable)
-      + reductions(:days_away, affordable, due),
+      + reductions(:days_away, affordable, prorated)
+      + reductions(:food, prorated, due),
     due,
     amount_due: due.total(),
     determined_by: determiner(facts.period, steps),
     means: used,
     available_for_care: max(used.available() - prices.rent - prices.meals, 0),
     due_by_other_calculation: other.map(assessed => reduce(facts, assessed).due.total()),
+    protected_for_food: facts.food_money(),
   }
 }
 
@@ -63,18 +72,27 @@ fn reduce(facts: Facts, assessed: Means) -> Steps {
   capped = prices.under_ceiling(facts.rates.care_ceiling)
   affordable = capped.within_means(assessed.available())
 
-  // This comes last, or a resident of small means would get nothing back for the days away.
-  due = affordable.less_days_away(facts.period.days_away, facts.period.days())
-  Steps { prices, capped, affordable, due }
+  // This comes after the means, or a resident of small means would get nothing back for days away.
+  prorated = affordable.less_days_away(facts.period.days_away, facts.period.days())
+
+  // What the days away gave back counts towards the food money.
+  due = prorated.within_means(max(assessed.available() - facts.food_money(), 0))
+  Steps { prices, capped, affordable, prorated, due }
 }
 
 fn determiner(period: Period, steps: Steps) -> Determiner {
-  Steps { prices, capped, affordable, due } = steps
+  Steps { prices, capped, affordable, prorated, due } = steps
   if period.is_wholly_away() {
     return if due.rent == prices.rent { :price } else { :means }
   }
 
-  if affordable != capped { :means } else if capped != prices { :ceiling } else { :price }
+  if affordable != capped or due != prorated {
+    :means
+  } else if capped != prices {
+    :ceiling
+  } else {
+    :price
+  }
 }
 
 // Lists what one step took off each charge, leaving out those that it didn't change.

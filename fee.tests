@@ -134,7 +134,7 @@ test "the other calculation has the same protected costs and days away" {
 }
 
 // With these rates, the ceiling always takes 440 off care, and the rent takes an income of 11,700.
-fn away(month: time.YearMonth, days_away: Int, income: Kronor) -> Facts {
+fn away(month: time.YearMonth, days_away: Int, income: Kronor, food: Kronor = 0) -> Facts {
   Facts {
     period: Period { month, days_away },
     resident: Resident { income, rent: 6800 },
@@ -144,10 +144,12 @@ fn away(month: time.YearMonth, days_away: Int, income: Kronor) -> Facts {
       care_ceiling: 2660,
       personal_allowance: 4900,
       partner_allowance: 7300,
+      food_allowance: food,
     },
   }
 }
 
+const january = time.YearMonth { year: 2027, month: 1 }
 const april = time.YearMonth { year: 2027, month: 4 }
 const above_ceiling = Reduction { item: :care, reason: :ceiling, amount: 440 }
 
@@ -177,4 +179,80 @@ test "with one day at the home, what determined the full month's fee is named" {
   statement = calculate(away(april, 29, income: 17_000))
   expect statement.amount_due == 6976
   expect statement.determined_by == :means
+}
+
+fn for_food(statement: Statement) -> List<(Item, Int)> {
+  statement.reductions.filter(line => line.reason == :food).map(line => (line.item, line.amount))
+}
+
+test "a resident whose meals are already free gets the food money off the rent" {
+  statement = calculate(away(january, 14, income: 11_700, food: 2400))
+  expect statement.protected_for_food == 1084
+  expect statement.reductions == [
+    above_ceiling,
+    Reduction { item: :care, reason: :means, amount: 2660 },
+    Reduction { item: :meals, reason: :means, amount: 4200 },
+    Reduction { item: :rent, reason: :food, amount: 1084 },
+  ]
+  expect statement.amount_due == 5716
+}
+
+test "there's no food money with no days away, or with no food allowance" {
+  (days_away, food) = each((0, 2400), (14, 0))
+  statement = calculate(away(january, days_away, income: 11_700, food))
+  expect statement.protected_for_food == 0
+  expect statement.amount_due == 6800
+}
+
+test "a resident who gets enough back for the days away gets nothing more" {
+  statement = calculate(away(april, 10, income: 18_560, food: 2400))
+  expect statement.protected_for_food == 800
+  expect for_food(statement).is_empty()
+  expect statement.amount_due == 11_373
+  expect statement.determined_by == :ceiling
+  expect statement.available_for_care == 2660
+}
+
+test "a reduction for food comes off care first, and names the means" {
+  statement = calculate(away(april, 10, income: 18_560, food: 9000))
+  expect statement.protected_for_food == 3000
+  expect for_food(statement) == [(:care, 713)]
+  expect statement.amount_due == 10_660
+  expect statement.determined_by == :means
+  expect statement.available_for_care == 2660
+}
+
+test "in a month wholly away, the price is named if the rent leaves the food money" {
+  enough = calculate(away(april, 30, income: 14_100, food: 2400))
+  expect enough.amount_due == 6800
+  expect enough.determined_by == :price
+
+  short = calculate(away(april, 30, income: 14_099, food: 2400))
+  expect for_food(short) == [(:rent, 1)]
+  expect short.amount_due == 6799
+  expect short.determined_by == :means
+}
+
+test "nothing is due if the food money is more than what's left" {
+  statement = calculate(away(april, 15, income: 5500, food: 2400))
+  expect statement.protected_for_food == 1200
+  expect for_food(statement) == [(:rent, 600)]
+  expect statement.amount_due == 0
+}
+
+test "both of the spouses' calculations protect the food money" {
+  (income, spouse_income, by_own_income) = each((16_000, 12_000, 6800), (14_050, 13_950, 6750))
+  spouse = Partner {
+    relation: :married,
+    income: spouse_income,
+    lives: :at_home(Home { housing_cost: 6200 }),
+  }
+
+  statement = calculate(Facts { ..away(april, 30, income, food: 2400), partner: spouse })
+  expect statement.means.calculation == :half_of_joint_income
+  expect statement.means.available() == 9100
+  expect for_food(statement) == [(:rent, 100)]
+  expect statement.amount_due == 6700
+  expect statement.determined_by == :means
+  expect statement.due_by_other_calculation == by_own_income
 }

@@ -100,10 +100,31 @@ spec fn after_days_away(facts: Facts, item: Item, spare: Int) -> Int {
   if item == :rent { monthly } else { monthly * (days - facts.period.days_away) / days }
 }
 
-spec fn bill_within(facts: Facts, spare: Int) -> Int {
+spec fn bill_before_food(facts: Facts, spare: Int) -> Int {
   after_days_away(facts, :rent, spare)
     + after_days_away(facts, :meals, spare)
     + after_days_away(facts, :care, spare)
+}
+
+spec fn food_money(facts: Facts) -> Int {
+  days = days_in_month(facts)
+  (facts.rates.food_allowance * facts.period.days_away + days - 1) / days
+}
+
+spec fn bill_within(facts: Facts, spare: Int) -> Int {
+  min(bill_before_food(facts, spare), max(spare - food_money(facts), 0))
+}
+
+// What would eat into the food money comes off care, then meals, then rent.
+spec fn after_food(facts: Facts, item: Item, spare: Int) -> Int {
+  reduced_earlier = match item {
+    :care => 0
+    :meals => after_days_away(facts, :care, spare)
+    :rent => after_days_away(facts, :care, spare) + after_days_away(facts, :meals, spare)
+  }
+
+  unpaid = max(bill_before_food(facts, spare) - bill_within(facts, spare) - reduced_earlier, 0)
+  max(after_days_away(facts, item, spare) - unpaid, 0)
 }
 
 pub proof fn care_fee_is_limited(facts: Facts) {
@@ -282,6 +303,7 @@ spec fn reduction_of(facts: Facts, item: Item, reason: Reason) -> Int {
     :ceiling => price_of(facts, item) - after_ceiling(facts, item)
     :means => after_ceiling(facts, item) - after_means(facts, item, spare)
     :days_away => after_means(facts, item, spare) - after_days_away(facts, item, spare)
+    :food => after_days_away(facts, item, spare) - after_food(facts, item, spare)
   }
 }
 
@@ -300,6 +322,7 @@ spec fn place_in_order(line: Reduction) -> Int {
     :ceiling => 0
     :means => 1
     :days_away => 2
+    :food => 3
   }
 
   3 * step + match line.item {

@@ -17,6 +17,11 @@ pub fn render(statement: Statement) -> Text {
   }
 
   var text = "{heading(statement.period)}\n\n{unicode.format_table(rows, [:left, :right])}\n"
+  food_money = statement.protected_for_food
+  if food_money > 0 {
+    text.add("A further {kronor(food_money)} is protected for food on the days away.\n")
+  }
+
   text.add("{explanation(statement)}\n")
   if statement.due_by_other_calculation is some(amount) {
     text.add("{other_calculation(calculation)}, the amount due would be {kronor(amount)}.\n")
@@ -116,6 +121,7 @@ table reason_words(reason: Reason) -> Str {
   :ceiling   => "above the ceiling"
   :means     => "beyond your means"
   :days_away => "days away"
+  :food      => "food while away"
 }
 
 table income_label(calculation: Calculation) -> Str {

@@ -52,11 +52,79 @@ test "the price and the ceiling are named when they determine the fee" {
   expect not text_for(single(30_000, care_price: 2000)).contains("Reductions")
 }
 
+test "the price has a sentence of its own in a month wholly away, even if the rent is zero" {
+  (income, rent) = each((17_000, 7000), (40_000, 7000), (0, 0))
+  period = Period { month, days_away: 31 }
+  expect text_for(Facts { ..single(0), period, resident: Resident { income, rent } })
+    .ends_with("The price determined the fee: you were away all month, so only the rent is due.\n")
+}
+
 test "days away are shown in the heading and as reductions" {
   text = text_for(Facts { ..single(30_000), period: Period { month, days_away: 3 } })
   expect text.starts_with("Care home fee for January 2027, with 3 of 31 days away\n")
   expect text.contains("  Care, days away                -258 kr\n")
   expect text.contains("  Meals, days away               -388 kr\n")
+}
+
+fn with_food(income: Kronor, days_away: Int, food_allowance: Kronor) -> Facts {
+  Facts {
+    period: Period { month, days_away },
+    resident: Resident { income, rent: 6800 },
+    rates: Rates {
+      meals_price: 4200,
+      care_price: 3100,
+      care_ceiling: 2660,
+      personal_allowance: 4900,
+      partner_allowance: 7300,
+      food_allowance,
+    },
+  }
+}
+
+test "reductions for food come last, and the food money stands outside the means" {
+  expect text_for(with_food(12_700, days_away: 14, food_allowance: 2400)) == """
+    Care home fee for January 2027, with 14 of 31 days away
+
+    Charges
+      Rent                          6 800 kr
+      Meals                         4 200 kr
+      Care                          3 100 kr
+    Reductions
+      Care, above the ceiling        -440 kr
+      Care, beyond your means      -2 660 kr
+      Meals, beyond your means     -3 200 kr
+      Meals, days away               -452 kr
+      Meals, food while away         -548 kr
+      Rent, food while away           -84 kr
+    Amount due                      6 716 kr
+
+    Your means
+      Your income                  12 700 kr
+      Personal allowance           -4 900 kr
+    Left for rent, meals and care   7 800 kr
+      Rent                         -6 800 kr
+      Meals                        -4 200 kr
+    Left for care                    nothing
+
+    A further 1 084 kr is protected for food on the days away.
+    Your means determined the fee: it was reduced to what you can pay.
+
+    """
+}
+
+test "the food money is shown even if nothing was reduced for it" {
+  april = Period { month: time.YearMonth { year: 2027, month: 4 }, days_away: 10 }
+  text = text_for(Facts { ..with_food(18_560, days_away: 10, food_allowance: 2400), period: april })
+  expect not text.contains("food while away")
+  expect text.lines().last_items(2).join("\n") == """
+    A further 800 kr is protected for food on the days away.
+    The ceiling determined the fee: the price of care is above it.
+    """
+}
+
+test "with no days away, or no food allowance, the page says nothing of food" {
+  (days_away, food_allowance) = each((0, 2400), (14, 0))
+  expect not text_for(with_food(11_700, days_away, food_allowance)).contains("food")
 }
 
 test "the amount that's set aside for a partner at home is explained" {
@@ -205,6 +273,7 @@ fn expected_bill(facts: Facts, statement: Statement) -> List<Text> {
       :ceiling => "above the ceiling"
       :means => "beyond your means"
       :days_away => "days away"
+      :food => "food while away"
     }
 
     lines.push("  {item}, {reason} | {minus(reduction.amount)}")
@@ -255,6 +324,12 @@ fn expected_partner(facts: Facts, statement: Statement) -> List<Text> {
 
 fn expected_ending(statement: Statement) -> List<Text> {
   var lines = List<Text>()
+  if statement.protected_for_food > 0 {
+    lines.push(
+      "A further {plus(statement.protected_for_food)} is protected for food on the days away."
+    )
+  }
+
   lines.push(match statement.determined_by {
     :price if statement.period.days_away == statement.period.month.last_day().day =>
       "The price determined the fee: you were away all month, so only the rent is due."
@@ -306,6 +381,7 @@ test "the whole page is true for ordinary households" {
   }
 
   (former_home_cost, extra_costs) = each((0, 0), (2500, 0), (0, 600), (2500, 600))
+  food_allowance: Kronor = each(0, 2400)
   for thousands in 0..=31 {
     alone = Facts {
       period: Period {
@@ -318,7 +394,10 @@ test "the whole page is true for ordinary households" {
         former_home_cost,
         extra_costs,
       },
-      rates: single(0, care_price: if thousands % 2 == 0 { 3000 } else { 2000 }).rates,
+      rates: Rates {
+        ..single(0, care_price: if thousands % 2 == 0 { 3000 } else { 2000 }).rates,
+        food_allowance,
+      },
     }
 
     expect_a_true_page(alone)
@@ -340,7 +419,10 @@ fn expect_the_page_to_leave_both_enough(facts: Facts) {
 
   resident = facts.resident
   resident_needs = facts.rates.personal_allowance + resident.former_home_cost + resident.extra_costs
-  expect paid == 0 or resident.income - paid - handed_over >= resident_needs
+  left_for_food = resident.income - paid - handed_over - resident_needs
+  expect paid == 0
+    or i128(left_for_food) * facts.period.days()
+      >= facts.rates.food_allowance * facts.period.days_away
 }
 
 test "a couple who follow the page both have enough" (facts: Facts, partner: Partner, home: Home) {
@@ -355,8 +437,15 @@ test "an ordinary couple who follow the page both have enough" {
     lives: :at_home(Home { housing_cost: 6001, extra_costs: 200 }),
   }
 
+  period = Period { month, days_away: each(0, 14, 31) }
+  rates = Rates { ..single(0).rates, food_allowance: 2400 }
   for thousands in 0..=40 {
-    expect_the_page_to_leave_both_enough(Facts { ..single(thousands * 1000), partner })
+    expect_the_page_to_leave_both_enough(Facts {
+      ..single(thousands * 1000),
+      period,
+      partner,
+      rates,
+    })
   }
 }
 

@@ -40,6 +40,13 @@ END
 expect_exit 0 "$PROGRAM" largest.json
 expect_text out '^Amount due  *999 999 999 999 998 kr$'
 
+# The largest food allowance, for all but a day of the month. 30/31 of it is protected.
+sed -e 's/"9999-12"/&, "days_away": 30/' \
+  -e "s/\"personal_allowance\": 1/&, \"food_allowance\": $most/" largest.json > away.json
+expect_exit 0 "$PROGRAM" away.json
+expect_text out '^A further 967 741 935 483 870 kr is protected'
+expect_text out '^Amount due  *32 258 064 516 128 kr$'
+
 echo '{}' > empty.json
 expect_exit 1 "$PROGRAM" empty.json
 expect_text err 'is needed'

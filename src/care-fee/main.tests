@@ -90,10 +90,32 @@ test "--json gives each amount its own name" with scenarios {
           }
         },
         "available_for_care": 0,
-        "due_by_other_calculation": 7900
+        "due_by_other_calculation": 7900,
+        "protected_for_food": 0
       }
       """)
   })
+}
+
+test "--json gives the food money, and the reductions for it" with scenarios {
+  input = valid
+    .replace(`02"`, `02", "days_away": 7`)
+    .replace("18000", "12000")
+    .replace("7300", `7300, "food_allowance": 2401`)
+
+  with_tool(() => {
+    printed = json.parse(run_command("--json", input).stdout)
+    expect printed.at("protected_for_food").int() == 601
+    expect printed.at("reductions").item(3).json() == `{"item":"rent","reason":"food","amount":601}`
+    expect printed.at("amount_due").int() == 6399
+  })
+}
+
+test "a statement that was saved without protected_for_food reads back" {
+  statement = fee.calculate(facts.from_json(valid))
+  saved = json.encode(statement).replace(`,"protected_for_food":0`, "")
+  expect not saved.contains("food")
+  expect json.decode_strict<fee.Statement>(saved) == statement
 }
 
 test "any statement reads back from JSON" (entered: facts.Facts) {
