@@ -128,16 +128,20 @@ guarantees.stet.
 
 - The care fee is never negative, and never above its price, the ceiling, or the income that's left
   after the protected amounts, rent and meals.
-- Either nothing is due, or the resident keeps the allowance and the other protected costs, and the
-  couple's income still covers what a partner at home needs as well.
+- Either nothing is due, or the resident keeps the allowance, the other protected costs and the food
+  money, and the couple's income still covers what a partner at home needs as well.
 - The statement gives exactly what a partner at home needs from the resident, on top of their own
-  income. If anything is due, the resident can pay both and still keep the protected amounts.
+  income. If anything is due, the resident can pay both and still keep the protected amounts and
+  the food money.
 - With no days away, the amount due is exactly the cost under the ceiling, or what's left after the
   protected amounts if that's less. Care is reduced first, and rent last.
 - Spouses pay by the cheaper calculation, and having a partner never raises the bill. The statement
   names the calculation that was used, and gives exactly what the other one would cost.
 - Days away take exactly their share off meals and care, rounded in the resident's favor, and
-  nothing off rent. More days away never cost more.
+  nothing off rent. More days away never cost more, with or without a food allowance.
+- The food money is exactly the days' share of the food allowance, rounded up. The bill is reduced
+  for it only as far as it takes to leave that money, with care first and rent last. With no food
+  allowance, or no days away, nothing is reduced for food.
 - The listed charges less the listed reductions equal the amount due. Each of rent, meals and care
   also adds up by itself.
 - The listed charges are the prices that were entered. Each listed reduction is exactly what its
@@ -145,8 +149,8 @@ guarantees.stet.
 - The period and each protected amount are given as they were entered. The counted incomes, what a
   partner at home lacks, and what's left for the bill and for care are exact.
 - In a month wholly away, the price is named if the whole rent is due, and otherwise the means. In
-  any other, the price, the ceiling or the means is named only when it determined the fee, before
-  days away.
+  any other, the means are named if anything was reduced for them or for food. Otherwise the ceiling
+  is named if the price of care is above it, and otherwise the price.
 
 These hold for the command, and are stated in src/care-fee/main.stet.
 
@@ -168,9 +172,10 @@ The proofs leave out how text becomes `Facts`, and how a `Statement` becomes tex
   are refused.
 - **The printed words.** For generated facts and for ordinary households, every name and amount on
   the page is compared with a plain version, and every sum is redone. A couple who follow the page
-  both have to be left with enough.
+  both have to be left with enough, food money included. In a month wholly away, the sentence on
+  what determined the fee has to agree with the amount due.
 - **The JSON.** One whole statement is compared with one that was worked out by hand, and generated
-  statements have to read back the same.
+  statements have to read back the same. One without `protected_for_food` is read as having 0.
 - **The messages.** Tests check the words of the usual errors. A script also runs the built command
   with the largest amounts, a closed pipe and, where the system has /dev/full, a full disk.
 - **Using the library.** A script adds it to a new project, and runs the example above there.

@@ -112,6 +112,8 @@ fn reductions(reason: Reason, before: Charges, after: Charges) -> List<Reduction
       and line.amount == amount_of(before, line.item) - amount_of(after, line.item)
   }
 
+  claim every i in 1..result.size { place_in_order(result[i - 1]) < place_in_order(result[i]) }
+
   lines = [
     Reduction { item: :care, reason, amount: before.care - after.care },
     Reduction { item: :meals, reason, amount: before.meals - after.meals },
@@ -135,4 +137,19 @@ pub spec fn taken_off(lines: [Reduction], item: Item) -> Int {
 
 pub spec fn taken_for(lines: [Reduction], reason: Reason) -> Int {
   lines.sum(line => if line.reason == reason { line.amount } else { 0 })
+}
+
+pub spec fn place_in_order(line: Reduction) -> Int {
+  step = match line.reason {
+    :ceiling => 0
+    :means => 1
+    :days_away => 2
+    :food => 3
+  }
+
+  3 * step + match line.item {
+    :care => 0
+    :meals => 1
+    :rent => 2
+  }
 }

@@ -5,7 +5,8 @@ import time
 import ./charges { Kronor }
 import ./facts { Facts, Home }
 import ./fee {
-  Charge, Item, Reason, Reduction, Statement, amount_of, calculate, taken_for, taken_off,
+  Charge, Item, Reason, Reduction, Statement, amount_of, calculate, place_in_order, taken_for,
+  taken_off,
 }
 import ./means { Calculation }
 
@@ -136,7 +137,7 @@ pub proof fn care_fee_is_limited(facts: Facts) {
 // A resident whose income is already below their needs pays nothing.
 pub proof fn resident_keeps_enough(facts: Facts) {
   spec paid = calculate(facts).amount_due
-  claim paid == 0 or facts.resident.income - paid >= resident_needs(facts)
+  claim paid == 0 or facts.resident.income - paid >= resident_needs(facts) + food_money(facts)
 }
 
 // After the bill, the couple's real incomes still cover what both of them need.
@@ -144,7 +145,7 @@ pub proof fn partner_at_home_keeps_enough(facts: Facts) {
   spec paid = calculate(facts).amount_due
   claim if paid > 0 and facts.partner is some(partner) and partner.lives is :at_home(home) {
     facts.resident.income + partner.income - paid
-      >= resident_needs(facts) + partner_needs(facts, home)
+      >= resident_needs(facts) + food_money(facts) + partner_needs(facts, home)
   }
 }
 
@@ -157,7 +158,8 @@ pub proof fn following_the_statement_leaves_both_enough(facts: Facts) {
       and partner.income + budget.needed_from_resident()
         == max(partner_needs(facts, home), partner.income)
       and (paid == 0
-        or facts.resident.income - paid - budget.needed_from_resident() >= resident_needs(facts))
+        or facts.resident.income - paid - budget.needed_from_resident()
+          >= resident_needs(facts) + food_money(facts))
   }
 }
 
@@ -191,12 +193,17 @@ pub proof fn each_calculation_is_priced_exactly(facts: Facts) {
 // A lemma that ties the calculation's steps to the terms above, whatever the means are.
 proof fn each_step_is_exact(facts: Facts, spare: Kronor) {
   spec affordable = facts.prices().under_ceiling(facts.rates.care_ceiling).within_means(spare)
-  spec due = affordable.less_days_away(facts.period.days_away, facts.period.days())
+  spec prorated = affordable.less_days_away(facts.period.days_away, facts.period.days())
+  spec due = prorated.within_means(max(spare - facts.food_money(), 0))
   claim every item: Item {
     amount_of(affordable, item) == after_means(facts, item, spare)
   }
 
-  claim every item: Item { amount_of(due, item) == after_days_away(facts, item, spare) }
+  claim every item: Item {
+    amount_of(prorated, item) == after_days_away(facts, item, spare)
+  }
+
+  claim every item: Item { amount_of(due, item) == after_food(facts, item, spare) }
   claim due.total() == bill_within(facts, spare)
 }
 
@@ -204,6 +211,22 @@ proof fn each_step_is_exact(facts: Facts, spare: Kronor) {
 pub proof fn a_partner_never_raises_the_bill(couple: Facts, single: Facts) {
   require single == Facts { ..couple, partner: none }
   claim calculate(couple).amount_due <= calculate(single).amount_due
+
+  // A partner can only lower the means, and lower means can only lower the bill.
+  lower_means_never_cost_more(
+    couple,
+    means.assess(couple).used.available(),
+    means.assess(single).used.available(),
+  )
+}
+
+proof fn lower_means_never_cost_more(facts: Facts, lower: Kronor, higher: Kronor) {
+  require lower <= higher
+
+  spec capped = facts.prices().under_ceiling(facts.rates.care_ceiling)
+  spec period = facts.period
+  claim capped.within_means(lower).less_days_away(period.days_away, period.days()).total()
+    <= capped.within_means(higher).less_days_away(period.days_away, period.days()).total()
 }
 
 // Without this, a bill of zero would meet every limit.
@@ -221,8 +244,9 @@ pub proof fn care_is_reduced_first_and_rent_last(facts: Facts) {
 }
 
 pub proof fn the_determiner_is_true(facts: Facts) {
+  spec spare = spare_income(facts)
   spec cost = if is_wholly_away(facts) { facts.resident.rent } else { cost_with_ceiling(facts) }
-  spec can_afford = spare_income(facts) >= cost
+  spec can_afford = spare >= cost and bill_within(facts, spare) == bill_before_food(facts, spare)
   spec is_capped = not is_wholly_away(facts) and facts.rates.care_price > facts.rates.care_ceiling
   claim match calculate(facts).determined_by {
     :price => can_afford and not is_capped
@@ -252,16 +276,45 @@ pub proof fn days_away_take_off_their_share(present: Facts, away: Facts) {
   spec days_present = days - away.period.days_away
   spec full = calculate(present).due
   spec due = calculate(away).due
-  claim due.rent == full.rent
-  claim due.meals == full.meals * days_present / days
-  claim due.care == full.care * days_present / days
+  spec meals = full.meals * days_present / days
+  spec care = full.care * days_present / days
+  claim due.rent <= full.rent and due.meals <= meals and due.care <= care
   claim if days_present == 0 { due.meals == 0 and due.care == 0 }
+
+  // No more comes off than the food money calls for, so with none, each charge is just its share.
+  claim due.total() == min(full.rent + meals + care, max(spare_income(away) - food_money(away), 0))
+  claim if food_money(away) == 0 {
+    due.rent == full.rent and due.meals == meals and due.care == care
+  }
 }
 
 pub proof fn more_days_away_never_cost_more(fewer: Facts, more: Facts) {
   require fewer.period.days_away <= more.period.days_away, fewer.period.month == more.period.month
   require more == Facts { ..fewer, period: more.period }
   claim calculate(more).amount_due <= calculate(fewer).amount_due
+
+  // Both of the bill's limits fall as the days away rise.
+  spec spare = means.assess(fewer).used.available()
+  spec monthly = fewer.prices().under_ceiling(fewer.rates.care_ceiling).within_means(spare)
+  prove more.food_money() >= fewer.food_money()
+  prove monthly.less_days_away(more.period.days_away, more.period.days()).total()
+    <= monthly.less_days_away(fewer.period.days_away, fewer.period.days()).total()
+}
+
+// The food money covers the days away, and with a krona less it wouldn't.
+pub proof fn the_food_money_is_exact(facts: Facts) {
+  spec shown = calculate(facts).protected_for_food
+  spec days = days_in_month(facts)
+  claim shown == food_money(facts)
+  claim (shown - 1) * days < facts.rates.food_allowance * facts.period.days_away <= shown * days
+}
+
+// A reduction for food never appears without the food money that explains it.
+pub proof fn a_reduction_for_food_names_the_means(facts: Facts) {
+  spec statement = calculate(facts)
+  claim if taken_for(statement.reductions, :food) > 0 {
+    statement.determined_by == :means and statement.protected_for_food > 0
+  }
 }
 
 spec fn left_of(statement: Statement, item: Item) -> Int {
@@ -277,13 +330,21 @@ pub proof fn the_lines_are_true(facts: Facts) {
   claim left_of(statement, :care) == statement.due.care
 }
 
-pub proof fn the_reasons_are_true(facts: Facts) {
-  spec statement = calculate(facts)
-  claim taken_for(statement.reductions, :ceiling)
+pub proof fn the_ceiling_takes_off_what_is_above_it(facts: Facts) {
+  claim taken_for(calculate(facts).reductions, :ceiling)
     == max(facts.rates.care_price - facts.rates.care_ceiling, 0)
+}
+
+pub proof fn the_means_take_off_what_cannot_be_paid(facts: Facts) {
+  spec statement = calculate(facts)
   claim taken_for(statement.reductions, :means)
     == max(cost_with_ceiling(facts) - spare_income(facts), 0)
   claim statement.available_for_care == max(spare_income(facts) - rent_and_meals(facts), 0)
+
+  the_means_are_shown_truly(facts)
+  spec capped = facts.prices().under_ceiling(facts.rates.care_ceiling)
+  prove taken_for(statement.reductions, :means)
+    == capped.total() - capped.within_means(statement.means.available()).total()
 }
 
 // Otherwise a charge and its reduction could both be overstated, and the lines would still add up.
@@ -315,21 +376,6 @@ pub proof fn each_reduction_is_exact(facts: Facts) {
 
   each_step_is_exact(facts, statement.means.available())
   the_means_are_shown_truly(facts)
-}
-
-spec fn place_in_order(line: Reduction) -> Int {
-  step = match line.reason {
-    :ceiling => 0
-    :means => 1
-    :days_away => 2
-    :food => 3
-  }
-
-  3 * step + match line.item {
-    :care => 0
-    :meals => 1
-    :rent => 2
-  }
 }
 
 pub proof fn reductions_are_listed_once_and_in_order(facts: Facts) {
