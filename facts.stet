@@ -2,14 +2,38 @@
 pub module
 
 import json { Json }
-import time
+import time { Date, YearMonth }
 import ./charges { Charges, Kronor }
 
 pub data Facts { period: Period, resident: Resident, partner: Partner? = none, rates: Rates }
 
-pub data Period { month: time.YearMonth, days_away: Int = 0 }
+// Every date is inclusive, and may lie outside the month.
+pub data Period {
+  month: YearMonth,
+  days_away: Int = 0,
+  moved_in: Date? = none,   // The first day living there.
+  moved_out: Date? = none,  // This or `died` is the last day living there.
+  died: Date? = none,
+  // The last day of rent, which is otherwise the last day living there.
+  room_cleared: Date? = none,
+}
   where 0 <= days_away <= time.days_in_month(month.year, month.month),
-    "days_away must be from 0 to the number of days in the month"
+    "days_away must be from 0 to the number of days in the month",
+    moved_out is none or died is none, "moved_out and died can't both be given",
+    is_in_order(moved_in, moved_out), "moved_out can't be before moved_in",
+    is_in_order(moved_in, died), "died can't be before moved_in",
+    room_cleared is none or (moved_out else died) is not none,
+    "room_cleared needs moved_out or died",
+    is_in_order(moved_out else died, room_cleared),
+    "room_cleared can't be before moved_out or died",
+    days_within(month, moved_in, none) > 0,
+    "moved_in is after the month, which leaves no day of rent",
+    days_within(month, none, room_cleared) > 0,
+    "room_cleared is before the month, which leaves no day of rent",
+    days_within(month, none, room_cleared else moved_out else died) > 0,
+    "moved_out or died is before the month, which leaves no day of rent without room_cleared",
+    days_away <= days_within(month, moved_in, moved_out else died),
+    "days_away can't be above the days living there in the month"
 
 pub data Resident {
   income: Kronor,  // After tax, and including any housing supplement.
@@ -74,4 +98,26 @@ pub fn Facts.food_money(self) -> Kronor {
 
 pub fn Period.days(self) -> Int { time.days_in_month(@month.year, @month.month) }
 
+pub fn Period.days_of_rent(self) -> Int {
+  days_within(@month, @moved_in, @room_cleared else @moved_out else @died)
+}
+
+// This includes any days away.
+pub fn Period.days_living_there(self) -> Int {
+  days_within(@month, @moved_in, @moved_out else @died)
+}
+
 pub fn Period.is_wholly_away(self) -> Bool { @days_away == @days() }
+
+fn is_in_order(first: Date?, last: Date?) -> Bool {
+  time.days_between(first else return true, last else return true) >= 0
+}
+
+// How many of the month's days are from `first` through `last`. A missing date sets no limit.
+fn days_within(month: YearMonth, first: Date?, last: Date?) -> Int {
+  var from = month.first_day().day_number()
+  var to = from + time.days_in_month(month.year, month.month) - 1
+  if first is some(date) { from = max(from, date.day_number()) }
+  if last is some(date) { to = min(to, date.day_number()) }
+  max(to - from + 1, 0)
+}

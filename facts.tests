@@ -150,3 +150,79 @@ test "a mistake beside lives, or inside at_home, keeps its own message" {
   expect refusal_of_changed(`"extra_costs": 7`, `"extra_cost": 7`)
     .ends_with("Did you mean extra_costs?")
 }
+
+// `entries` are the period's names, apart from the month, which is April 2027.
+fn read_period(entries: Str) -> Period {
+  read_changed(`"2028-02", "days_away": 29`, `"2027-04", ` + entries).period
+}
+
+fn refusal_of_period(entries: Str) -> Text {
+  _ = read_period(entries) catch e { return "{e}" }
+  "it was accepted"
+}
+
+fn date(text: Str) -> Date { Date.parse(text) else panic("it's a date") }
+
+test "each date of the stay is read into its own field" {
+  month = YearMonth { year: 2027, month: 4 }
+  expect read_period(`"moved_in": "2026-12-31", "moved_out": "2027-04-02"`)
+    == Period { month, moved_in: date("2026-12-31"), moved_out: date("2027-04-02") }
+  expect read_period(`"died": "2027-04-03", "room_cleared": "2027-05-04"`)
+    == Period { month, died: date("2027-04-03"), room_cleared: date("2027-05-04") }
+}
+
+test "the dates are inclusive, and only the month's days count" {
+  (entries, rent, living_there) = each(
+    (`"moved_in": "2027-04-01", "moved_out": "2027-04-30"`, 30, 30),
+    (`"moved_in": "0000-01-01", "died": "9999-12-31"`, 30, 30),
+    (`"moved_in": "2027-04-30"`, 1, 1),
+    (`"moved_out": "2027-04-01"`, 1, 1),
+    (`"moved_in": "2027-04-21", "days_away": 10`, 10, 10),
+    (`"moved_in": "2027-04-09", "died": "2027-04-09", "room_cleared": "2027-04-09"`, 1, 1),
+    (`"moved_out": "2027-04-10", "room_cleared": "2027-06-01"`, 30, 10),
+    (`"died": "2027-03-25", "room_cleared": "2027-04-01"`, 1, 0),
+  )
+
+  period = read_period(entries)
+  expect period.days_of_rent() == rent
+  expect period.days_living_there() == living_there
+}
+
+test "dates that don't fit together are refused, by the name of one at fault" {
+  no_rent = "is before the month, which leaves no day of rent"
+  (entries, message) = each(
+    (`"moved_out": "2027-04-10", "died": "2027-04-10"`, "moved_out and died can't both be given"),
+    (`"moved_in": "2027-04-10", "moved_out": "2027-04-09"`, "moved_out can't be before moved_in"),
+    (`"moved_in": "2027-04-10", "died": "2027-04-09"`, "died can't be before moved_in"),
+    (`"room_cleared": "2027-04-10"`, "room_cleared needs moved_out or died"),
+    (
+      `"died": "2027-04-10", "room_cleared": "2027-04-09"`,
+      "room_cleared can't be before moved_out or died",
+    ),
+    (
+      `"moved_out": "2027-06-10", "room_cleared": "2027-06-09"`,
+      "room_cleared can't be before moved_out or died",
+    ),
+    (`"moved_in": "2027-05-01"`, "moved_in is after the month, which leaves no day of rent"),
+    (`"died": "2027-03-25", "room_cleared": "2027-03-31"`, "room_cleared {no_rent}"),
+    (`"died": "2027-03-25"`, "moved_out or died {no_rent} without room_cleared"),
+    (`"moved_out": "2027-03-31"`, "moved_out or died {no_rent} without room_cleared"),
+    (
+      `"moved_in": "2027-04-21", "days_away": 11`,
+      "days_away can't be above the days living there in the month",
+    ),
+    (
+      `"died": "2027-04-10", "room_cleared": "2027-04-30", "days_away": 11`,
+      "days_away can't be above the days living there in the month",
+    ),
+  )
+
+  expect refusal_of_period(entries) == "\"period\": {message}"
+}
+
+test "a date that doesn't exist is refused by its name" {
+  name = each("moved_in", "moved_out", "died", "room_cleared")
+  wrong = each("2027-04-31", "2027-04", "21/4/2027")
+  expect refusal_of_period("\"{name}\": \"{wrong}\"")
+    == "\"period.{name}\": must be a date, such as 2026-01-02"
+}

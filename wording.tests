@@ -451,8 +451,8 @@ test "an ordinary couple who follow the page both have enough" {
 
 // The harm: the page blames a limit for a bill that it didn't change. This goes by the page alone.
 test "in a month wholly away, the page names a limit only if the rent was lowered" (facts: Facts) {
-  page =
-    text_for(Facts { ..facts, period: Period { ..facts.period, days_away: facts.period.days() } })
+  period = Period { month: facts.period.month, days_away: facts.period.days() }
+  page = text_for(Facts { ..facts, period })
   expected = if printed_total(page, "Amount due") == facts.resident.rent {
     "The price determined the fee: you were away all month, so only the rent is due."
   } else {
