@@ -27,11 +27,14 @@ pub fn Charges.within_means(self, available: Kronor) -> Charges {
   Charges { rent, meals, care: min(@care, available - rent - meals) }
 }
 
-// Meals and care are paid for the days spent in the care home, and rent for the whole month.
-pub fn Charges.less_days_away(self, days_away: Int, days: Int) -> Charges {
-  proved require 0 <= days_away <= days, 1 <= days <= 31
+// The share of a month's charges that falls on some of its `days`.
+pub fn Charges.for_days(self, of_rent: Int, of_meals_and_care: Int, days: Int) -> Charges {
+  proved require 0 <= of_rent <= days, 0 <= of_meals_and_care <= days, 1 <= days <= 31
 
   // Rounding down gives the part of a krona to the resident.
-  days_present = days - days_away
-  Charges { rent: @rent, meals: @meals * days_present / days, care: @care * days_present / days }
+  Charges {
+    rent: @rent * of_rent / days,
+    meals: @meals * of_meals_and_care / days,
+    care: @care * of_meals_and_care / days,
+  }
 }

@@ -14,8 +14,12 @@ test "care is reduced first, then meals, then rent" {
 }
 
 test "days away take their share off meals and care, rounded in the resident's favor" {
-  expect prices.less_days_away(0, 31) == prices
-  expect prices.less_days_away(1, 31) == Charges { rent: 7000, meals: 3870, care: 2903 }
-  expect prices.less_days_away(15, 30) == Charges { rent: 7000, meals: 2000, care: 1500 }
-  expect prices.less_days_away(28, 28) == Charges { rent: 7000, meals: 0, care: 0 }
+  expect prices.for_days(31, 31, 31) == prices
+  expect prices.for_days(31, 30, 31) == Charges { rent: 7000, meals: 3870, care: 2903 }
+  expect prices.for_days(30, 15, 30) == Charges { rent: 7000, meals: 2000, care: 1500 }
+  expect prices.for_days(28, 0, 28) == Charges { rent: 7000, meals: 0, care: 0 }
+}
+
+test "rent has days of its own, and is rounded down too" {
+  expect prices.for_days(20, 10, 30) == Charges { rent: 4666, meals: 1333, care: 1000 }
 }

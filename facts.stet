@@ -14,8 +14,7 @@ pub data Period {
   moved_in: Date? = none,   // The first day living there.
   moved_out: Date? = none,  // This or `died` is the last day living there.
   died: Date? = none,
-  // The last day of rent, which is otherwise the last day living there.
-  room_cleared: Date? = none,
+  room_cleared: Date? = none,  // The last day of rent. It defaults to the last day living there.
 }
   where 0 <= days_away <= time.days_in_month(month.year, month.month),
     "days_away must be from 0 to the number of days in the month",
@@ -64,6 +63,10 @@ pub data Rates {
   food_allowance: Kronor = 0,  // The part of the minimum amount that's for food.
 }
 
+// How many of the month's days are charged for, and how many were spent away.
+pub data Days { rent: DayCount, meals_and_care: DayCount, away: DayCount, waiting: DayCount }
+pub type DayCount = Int where 0 <= it <= 31
+
 pub Facts is Json
 
 // Unknown names are refused, since a misspelled cost would otherwise go unprotected.
@@ -91,9 +94,11 @@ pub fn Facts.prices(self) -> Charges {
   Charges { rent: @resident.rent, meals: @rates.meals_price, care: @rates.care_price }
 }
 
-// What the resident needs for food on the days away, rounded up in their favor.
+// What the resident needs for food on the days away, and before or after living at the home. It's
+// rounded up in their favor. `died` is left out, since the days after a death get none.
 pub fn Facts.food_money(self) -> Kronor {
-  (@rates.food_allowance * @period.days_away).ceil_div(@period.days())
+  elsewhere = @period.days() - days_within(@period.month, @period.moved_in, @period.moved_out)
+  (@rates.food_allowance * (@period.count_days().away + elsewhere)).ceil_div(@period.days())
 }
 
 pub fn Period.days(self) -> Int { time.days_in_month(@month.year, @month.month) }
@@ -107,7 +112,14 @@ pub fn Period.days_living_there(self) -> Int {
   days_within(@month, @moved_in, @moved_out else @died)
 }
 
-pub fn Period.is_wholly_away(self) -> Bool { @days_away == @days() }
+pub fn Period.count_days(self) -> Days {
+  Days {
+    rent: @days_of_rent(),
+    meals_and_care: @days_living_there() - @days_away,
+    away: @days_away,
+    waiting: 0,
+  }
+}
 
 fn is_in_order(first: Date?, last: Date?) -> Bool {
   time.days_between(first else return true, last else return true) >= 0

@@ -3,16 +3,16 @@ pub module
 
 import json { Json }
 import ./charges { Charges, Kronor }
-import ./facts { Facts, Period }
+import ./facts { Days, Facts, Period }
 import ./means { Assessment, Means }
 
 pub type Item = rent | meals | care
-pub type Reason = ceiling | means | days_away | food
+pub type Reason = ceiling | means | part_month | days_away | food
 pub data Charge { item: Item, amount: Kronor }
 pub data Reduction { item: Item, reason: Reason, amount: Kronor }
 
 // The last limit that lowered the fee, or the price if none did. A reduction for food counts as the
-// means. In a month wholly away, only the rent counts.
+// means. If no day of meals and care is charged, only the rent counts.
 pub type Determiner = price | ceiling | means
 
 pub type Statement {
@@ -25,26 +25,33 @@ pub type Statement {
   pub readonly means: Means,
   pub readonly available_for_care: Kronor,      // After the protected amounts, rent and meals.
   pub readonly due_by_other_calculation: Int?,  // None unless a couple had a choice.
-  pub readonly protected_for_food: Kronor = 0,  // On the days away. Older statements leave it out.
+  pub readonly protected_for_food: Kronor = 0,  // Older statements leave it out.
+  counted_days: Days? = none,                   // They leave this out too, so read it with `days`.
 }
   claim @charges.sum(line => line.amount) - @reductions.sum(line => line.amount) == @amount_due
   claim @amount_due == @due.rent + @due.meals + @due.care
 
-pub Statement is Json
+pub Statement is Equal
+pub Statement is Json { counted_days as "days" }
+
+// A statement that was saved without its days has no dates either, so its period gives them.
+pub fn Statement.days(self) -> Days { @counted_days else @period.count_days() }
 
 // The charges as they stand after each step.
 data Steps {
   prices: Charges,
   capped: Charges,
   affordable: Charges,
+  for_stay: Charges,
   prorated: Charges,
   due: Charges,
 }
 
 pub fn calculate(facts: Facts) -> Statement {
   Assessment { used, other } = means.assess(facts)
-  steps = reduce(facts, used)
-  Steps { prices, capped, affordable, prorated, due } = steps
+  days = facts.period.count_days()
+  steps = reduce(facts, days, used)
+  Steps { prices, capped, affordable, for_stay, prorated, due } = steps
 
   Statement {
     period: facts.period,
@@ -55,35 +62,44 @@ pub fn calculate(facts: Facts) -> Statement {
     ],
     reductions: reductions(:ceiling, prices, capped)
       + reductions(:means, capped, affordable)
-      + reductions(:days_away, affordable, prorated)
+      + reductions(:part_month, affordable, for_stay)
+      + reductions(:days_away, for_stay, prorated)
       + reductions(:food, prorated, due),
     due,
     amount_due: due.total(),
-    determined_by: determiner(facts.period, steps),
+    determined_by: determiner(facts.period, days, steps),
     means: used,
     available_for_care: max(used.available() - prices.rent - prices.meals, 0),
-    due_by_other_calculation: other.map(assessed => reduce(facts, assessed).due.total()),
+    due_by_other_calculation: other.map(assessed => reduce(facts, days, assessed).due.total()),
     protected_for_food: facts.food_money(),
+    counted_days: days,
   }
 }
 
-fn reduce(facts: Facts, assessed: Means) -> Steps {
+fn reduce(facts: Facts, days: Days, assessed: Means) -> Steps {
   prices = facts.prices()
   capped = prices.under_ceiling(facts.rates.care_ceiling)
   affordable = capped.within_means(assessed.available())
 
-  // This comes after the means, or a resident of small means would get nothing back for days away.
-  prorated = affordable.less_days_away(facts.period.days_away, facts.period.days())
+  // These come after the means, or a resident of small means would get nothing back for the days.
+  // Both are shares of the full month, so that nothing is rounded twice.
+  period = facts.period
+  for_stay = affordable.for_days(days.rent, period.days_living_there(), period.days())
+  prorated = affordable.for_days(days.rent, days.meals_and_care, period.days())
 
-  // What the days away gave back counts towards the food money.
+  // What those days gave back counts towards the food money.
   due = prorated.within_means(max(assessed.available() - facts.food_money(), 0))
-  Steps { prices, capped, affordable, prorated, due }
+  Steps { prices, capped, affordable, for_stay, prorated, due }
 }
 
-fn determiner(period: Period, steps: Steps) -> Determiner {
-  Steps { prices, capped, affordable, prorated, due } = steps
-  if period.is_wholly_away() {
-    return if due.rent == prices.rent { :price } else { :means }
+fn determiner(period: Period, days: Days, steps: Steps) -> Determiner {
+  Steps { prices, capped, affordable, prorated, due, .. } = steps
+  if days.meals_and_care == 0 {
+    return if due.rent == prices.for_days(days.rent, 0, period.days()).rent {
+      :price
+    } else {
+      :means
+    }
   }
 
   if affordable != capped or due != prorated {
@@ -143,8 +159,9 @@ pub spec fn place_in_order(line: Reduction) -> Int {
   step = match line.reason {
     :ceiling => 0
     :means => 1
-    :days_away => 2
-    :food => 3
+    :part_month => 2
+    :days_away => 3
+    :food => 4
   }
 
   3 * step + match line.item {

@@ -1,4 +1,4 @@
-import time
+import time { Date }
 import ./facts { Home, Partner, Rates, Relation, Resident }
 
 const period = Period { month: time.YearMonth { year: 2027, month: 4 } }
@@ -181,9 +181,11 @@ test "with one day at the home, what determined the full month's fee is named" {
   expect statement.determined_by == :means
 }
 
-fn for_food(statement: Statement) -> List<(Item, Int)> {
-  statement.reductions.filter(line => line.reason == :food).map(line => (line.item, line.amount))
+fn lines_for(statement: Statement, reason: Reason) -> List<(Item, Int)> {
+  statement.reductions.filter(line => line.reason == reason).map(line => (line.item, line.amount))
 }
+
+fn for_food(statement: Statement) -> List<(Item, Int)> { lines_for(statement, :food) }
 
 test "a resident whose meals are already free gets the food money off the rent" {
   statement = calculate(away(january, 14, income: 11_700, food: 2400))
@@ -255,4 +257,101 @@ test "both of the spouses' calculations protect the food money" {
   expect statement.amount_due == 6700
   expect statement.determined_by == :means
   expect statement.due_by_other_calculation == by_own_income
+}
+
+fn on(day: Int, month: Int = 4) -> Date { Date.of(2027, month, day) else panic("it's a date") }
+
+fn during(stay: Period, income: Kronor = 25_000) -> Facts {
+  Facts { ..away(april, 0, income, food: 2400), period: stay }
+}
+
+test "the month of moving in is charged from that day" {
+  statement = calculate(during(Period { month: april, moved_in: on(21) }))
+  expect statement.reductions == [
+    above_ceiling,
+    Reduction { item: :care, reason: :part_month, amount: 1774 },
+    Reduction { item: :meals, reason: :part_month, amount: 2800 },
+    Reduction { item: :rent, reason: :part_month, amount: 4534 },
+  ]
+  expect statement.amount_due == 4552
+  expect statement.determined_by == :ceiling
+  expect statement.days() == Days { rent: 10, meals_and_care: 10, away: 0, waiting: 0 }
+  expect statement.protected_for_food == 1600
+}
+
+test "the month after moving in is charged in full" {
+  may = time.YearMonth { year: 2027, month: 5 }
+  statement = calculate(during(Period { month: may, moved_in: on(21) }))
+  expect statement.amount_due == 13_660
+  expect statement.protected_for_food == 0
+}
+
+test "the month of moving out is charged through that day" {
+  expect calculate(during(Period { month: april, moved_out: on(20) })).amount_due == 9106
+}
+
+test "rent runs until the room is cleared, and the days after moving out get food money" {
+  stay = Period { month: april, moved_out: on(10), room_cleared: on(30) }
+  statement = calculate(during(stay, income: 12_700))
+  expect lines_for(statement, :means) == [(:care, 2660), (:meals, 3200)]
+  expect lines_for(statement, :part_month) == [(:meals, 667)]
+  expect statement.protected_for_food == 1600
+  expect for_food(statement) == [(:meals, 333), (:rent, 600)]
+  expect statement.amount_due == 6200
+}
+
+test "the days after a death get no food money" {
+  stay = Period { month: april, died: on(10), room_cleared: on(30) }
+  statement = calculate(during(stay, income: 12_700))
+  expect statement.protected_for_food == 0
+  expect statement.amount_due == 7133
+}
+
+test "in a month with only rent, the price is named if its days' share is due" {
+  stay = Period { month: april, died: on(25, month: 3), room_cleared: on(8) }
+  statement = calculate(during(stay, income: 17_000))
+  expect lines_for(statement, :ceiling) == [(:care, 440)]
+  expect lines_for(statement, :means) == [(:care, 1560)]
+  expect lines_for(statement, :part_month) == [(:care, 1100), (:meals, 4200), (:rent, 4987)]
+  expect statement.amount_due == 1813
+  expect statement.determined_by == :price
+
+  // At 11,699, the means take a krona off the full month's rent, but nothing off its share.
+  (income, amount_due, named) = each(
+    (11_000, 1626, Determiner.means),
+    (11_698, 1812, Determiner.means),
+    (11_699, 1813, Determiner.price),
+  )
+
+  poorer = calculate(during(stay, income))
+  expect poorer.amount_due == amount_due
+  expect poorer.determined_by == named
+}
+
+test "a whole month after moving out gets the whole food allowance" {
+  stay = Period { month: april, moved_out: on(25, month: 3), room_cleared: on(5, month: 5) }
+  statement = calculate(during(stay, income: 12_700))
+  expect statement.protected_for_food == 2400
+  expect statement.amount_due == 5400
+  expect statement.determined_by == :means
+}
+
+// Taking the days away from the part month's 1,241 would leave 797 of care.
+test "days away in a part month are a share of the full month" {
+  statement = calculate(during(Period { month: april, moved_in: on(17), days_away: 5 }))
+  expect lines_for(statement, :days_away) == [(:care, 443), (:meals, 700)]
+  expect statement.due == Charges { rent: 3173, meals: 1260, care: 798 }
+  expect statement.protected_for_food == 1680
+}
+
+test "a month that's split by a move never costs more than the whole" (facts: Facts) {
+  month = facts.period.month
+  whole = calculate(Facts { ..facts, period: Period { month } })
+  for day in 1..whole.period.days() {
+    first = Period { month, moved_out: month.first_day().with_day(day) }
+    second = Period { month, moved_in: month.first_day().with_day(day + 1) }
+    expect calculate(Facts { ..facts, period: first }).amount_due
+        + calculate(Facts { ..facts, period: second }).amount_due
+      <= whole.amount_due
+  }
 }

@@ -95,6 +95,11 @@ spec fn after_means(facts: Facts, item: Item, spare: Int) -> Int {
   max(after_ceiling(facts, item) - unpaid, 0)
 }
 
+spec fn after_part_month(facts: Facts, item: Item, spare: Int) -> Int {
+  days = if item == :rent { facts.period.days_of_rent() } else { facts.period.days_living_there() }
+  after_means(facts, item, spare) * days / days_in_month(facts)
+}
+
 spec fn after_days_away(facts: Facts, item: Item, spare: Int) -> Int {
   monthly = after_means(facts, item, spare)
   days = days_in_month(facts)
@@ -193,7 +198,8 @@ pub proof fn each_calculation_is_priced_exactly(facts: Facts) {
 // A lemma that ties the calculation's steps to the terms above, whatever the means are.
 proof fn each_step_is_exact(facts: Facts, spare: Kronor) {
   spec affordable = facts.prices().under_ceiling(facts.rates.care_ceiling).within_means(spare)
-  spec prorated = affordable.less_days_away(facts.period.days_away, facts.period.days())
+  spec days = facts.period.count_days()
+  spec prorated = affordable.for_days(days.rent, days.meals_and_care, facts.period.days())
   spec due = prorated.within_means(max(spare - facts.food_money(), 0))
   claim every item: Item {
     amount_of(affordable, item) == after_means(facts, item, spare)
@@ -225,8 +231,9 @@ proof fn lower_means_never_cost_more(facts: Facts, lower: Kronor, higher: Kronor
 
   spec capped = facts.prices().under_ceiling(facts.rates.care_ceiling)
   spec period = facts.period
-  claim capped.within_means(lower).less_days_away(period.days_away, period.days()).total()
-    <= capped.within_means(higher).less_days_away(period.days_away, period.days()).total()
+  spec days = period.count_days()
+  claim capped.within_means(lower).for_days(days.rent, days.meals_and_care, period.days()).total()
+    <= capped.within_means(higher).for_days(days.rent, days.meals_and_care, period.days()).total()
 }
 
 // Without this, a bill of zero would meet every limit.
@@ -292,13 +299,6 @@ pub proof fn more_days_away_never_cost_more(fewer: Facts, more: Facts) {
   require fewer.period.days_away <= more.period.days_away, fewer.period.month == more.period.month
   require more == Facts { ..fewer, period: more.period }
   claim calculate(more).amount_due <= calculate(fewer).amount_due
-
-  // Both of the bill's limits fall as the days away rise.
-  spec spare = means.assess(fewer).used.available()
-  spec monthly = fewer.prices().under_ceiling(fewer.rates.care_ceiling).within_means(spare)
-  prove more.food_money() >= fewer.food_money()
-  prove monthly.less_days_away(more.period.days_away, more.period.days()).total()
-    <= monthly.less_days_away(fewer.period.days_away, fewer.period.days()).total()
 }
 
 // The food money covers the days away, and with a krona less it wouldn't.
@@ -363,7 +363,8 @@ spec fn reduction_of(facts: Facts, item: Item, reason: Reason) -> Int {
   match reason {
     :ceiling => price_of(facts, item) - after_ceiling(facts, item)
     :means => after_ceiling(facts, item) - after_means(facts, item, spare)
-    :days_away => after_means(facts, item, spare) - after_days_away(facts, item, spare)
+    :part_month => after_means(facts, item, spare) - after_part_month(facts, item, spare)
+    :days_away => after_part_month(facts, item, spare) - after_days_away(facts, item, spare)
     :food => after_days_away(facts, item, spare) - after_food(facts, item, spare)
   }
 }

@@ -36,6 +36,8 @@ fn heading(period: Period) -> Text {
   "{title}, with {period.days_away} of {period.days()} days away"
 }
 
+fn is_part_month(period: Period) -> Bool { period.days_living_there() < period.days() }
+
 fn bill_rows(statement: Statement) -> List<Row> {
   var rows: List<Row> = [["Charges"]]
   for line in statement.charges { rows.push(addition(item_name(line.item), line.amount)) }
@@ -118,10 +120,11 @@ table item_name(item: Item) -> Str {
 }
 
 table reason_words(reason: Reason) -> Str {
-  :ceiling   => "above the ceiling"
-  :means     => "beyond your means"
-  :days_away => "days away"
-  :food      => "food while away"
+  :ceiling    => "above the ceiling"
+  :means      => "beyond your means"
+  :part_month => "part of the month"
+  :days_away  => "days away"
+  :food       => "food while away"
 }
 
 table income_label(calculation: Calculation) -> Str {
@@ -135,8 +138,11 @@ table other_calculation(used: Calculation) -> Str {
 }
 
 fn explanation(statement: Statement) -> Str {
+  is_only_rent = statement.days().meals_and_care == 0
   match statement.determined_by {
-    :price if statement.period.is_wholly_away() =>
+    :price if is_only_rent and is_part_month(statement.period) =>
+      "The price determined the fee: only the rent is due."
+    :price if is_only_rent =>
       "The price determined the fee: you were away all month, so only the rent is due."
     :price => "The price determined the fee: it is within the ceiling and your means."
     :ceiling => "The ceiling determined the fee: the price of care is above it."

@@ -1,3 +1,4 @@
+import time { Date }
 import ./charges { Kronor }
 import ./facts { Facts, Home, Partner, Rates, Relation, Residence, Resident }
 
@@ -57,6 +58,16 @@ test "the price has a sentence of its own in a month wholly away, even if the re
   period = Period { month, days_away: 31 }
   expect text_for(Facts { ..single(0), period, resident: Resident { income, rent } })
     .ends_with("The price determined the fee: you were away all month, so only the rent is due.\n")
+}
+
+test "the price's sentence doesn't call a resident away who didn't live there all month" {
+  period = each(
+    Period { month, died: Date.of(2026, 12, 25), room_cleared: Date.of(2027, 1, 8) },
+    Period { month, moved_in: Date.of(2027, 1, 22), days_away: 10 },
+  )
+
+  expect text_for(Facts { ..single(17_000), period })
+    .ends_with("The price determined the fee: only the rent is due.\n")
 }
 
 test "days away are shown in the heading and as reductions" {
@@ -272,6 +283,7 @@ fn expected_bill(facts: Facts, statement: Statement) -> List<Text> {
     reason = match reduction.reason {
       :ceiling => "above the ceiling"
       :means => "beyond your means"
+      :part_month => "part of the month"
       :days_away => "days away"
       :food => "food while away"
     }
@@ -322,6 +334,11 @@ fn expected_partner(facts: Facts, statement: Statement) -> List<Text> {
   lines
 }
 
+fn lives_there_all_month(period: Period) -> Bool {
+  (first, last) = (period.month.first_day(), period.month.last_day())
+  (period.moved_in else first) <= first and (period.moved_out else period.died else last) >= last
+}
+
 fn expected_ending(statement: Statement) -> List<Text> {
   var lines = List<Text>()
   if statement.protected_for_food > 0 {
@@ -331,7 +348,10 @@ fn expected_ending(statement: Statement) -> List<Text> {
   }
 
   lines.push(match statement.determined_by {
-    :price if statement.period.days_away == statement.period.month.last_day().day =>
+    :price
+      if statement.days().meals_and_care == 0 and not lives_there_all_month(statement.period) =>
+        "The price determined the fee: only the rent is due."
+    :price if statement.days().meals_and_care == 0 =>
       "The price determined the fee: you were away all month, so only the rent is due."
     :price => "The price determined the fee: it is within the ceiling and your means."
     :ceiling => "The ceiling determined the fee: the price of care is above it."

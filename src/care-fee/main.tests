@@ -91,7 +91,8 @@ test "--json gives each amount its own name" with scenarios {
         },
         "available_for_care": 0,
         "due_by_other_calculation": 7900,
-        "protected_for_food": 0
+        "protected_for_food": 0,
+        "days": \{"rent": 28, "meals_and_care": 21, "away": 7, "waiting": 0}
       }
       """)
   })
@@ -116,6 +117,29 @@ test "a statement that was saved without protected_for_food reads back" {
   saved = json.encode(statement).replace(`,"protected_for_food":0`, "")
   expect not saved.contains("food")
   expect json.decode_strict<fee.Statement>(saved) == statement
+}
+
+test "a statement that was saved without days reads back, with the same days and page" {
+  statement = fee.calculate(facts.from_json(example_facts))
+  saved = json.encode(statement)
+    .replace(`,"days":{"rent":31,"meals_and_care":28,"away":3,"waiting":0}`, "")
+  expect not saved.contains(`"days"`)
+
+  read_back = json.decode_strict<fee.Statement>(saved)
+  expect read_back.days() == statement.days()
+  expect wording.render(read_back).bytes == example_statement
+}
+
+test "--json gives the dates, the days and the reductions for a part month" with scenarios {
+  period = `{"month":"2027-02","days_away":2,"died":"2027-02-07","room_cleared":"2027-02-14"}`
+  with_tool(() => {
+    printed =
+      json.parse(run_command("--json", valid.replace(`{"month": "2027-02"}`, period)).stdout)
+    expect printed.at("period").json() == period
+    expect printed.at("days").json() == `{"rent":14,"meals_and_care":5,"away":2,"waiting":0}`
+    expect printed.at("reductions").item(4).json()
+      == `{"item":"rent","reason":"part_month","amount":3500}`
+  })
 }
 
 test "any statement reads back from JSON" (entered: facts.Facts) {
