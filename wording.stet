@@ -17,6 +17,11 @@ pub fn render(statement: Statement) -> Text {
   }
 
   var text = "{heading(statement.period)}\n\n{unicode.format_table(rows, [:left, :right])}\n"
+  days = statement.days()
+  if is_part_month(statement.period) {
+    text.add("Days charged: {days.rent} for rent, {days.meals_and_care} for meals and care.\n")
+  }
+
   food_money = statement.protected_for_food
   if food_money > 0 {
     text.add("A further {kronor(food_money)} is protected for food on the days away.\n")

@@ -138,6 +138,61 @@ test "with no days away, or no food allowance, the page says nothing of food" {
   expect not text_for(with_food(11_700, days_away, food_allowance)).contains("food")
 }
 
+fn on(day: Int, of_month: Int = 4) -> Date {
+  Date.of(2027, of_month, day) else panic("it's a date")
+}
+
+fn text_during(period: Period) -> Text {
+  text_for(Facts { ..with_food(25_000, days_away: 0, food_allowance: 2400), period })
+}
+
+test "the page for a part month lists each share, and gives the days charged" {
+  expect text_during(Period { month: on(1).year_month(), moved_in: on(21) }) == """
+    Care home fee for April 2027
+
+    Charges
+      Rent                          6 800 kr
+      Meals                         4 200 kr
+      Care                          3 100 kr
+    Reductions
+      Care, above the ceiling        -440 kr
+      Care, part of the month      -1 774 kr
+      Meals, part of the month     -2 800 kr
+      Rent, part of the month      -4 534 kr
+    Amount due                      4 552 kr
+
+    Your means
+      Your income                  25 000 kr
+      Personal allowance           -4 900 kr
+    Left for rent, meals and care  20 100 kr
+      Rent                         -6 800 kr
+      Meals                        -4 200 kr
+    Left for care                   9 100 kr
+
+    Days charged: 10 for rent, 10 for meals and care.
+    A further 1 600 kr is protected for food on the days away.
+    The ceiling determined the fee: the price of care is above it.
+
+    """
+}
+
+test "dates that cover the whole month change nothing on the page" {
+  may = on(1, of_month: 5).year_month()
+  period = each(
+    Period { month: may, moved_in: on(21) },
+    Period { month: may, moved_in: on(1, of_month: 5), moved_out: on(31, of_month: 5) },
+    Period { month: may, died: on(31, of_month: 5), room_cleared: on(9, of_month: 6) },
+  )
+
+  expect text_during(period) == text_during(Period { month: may })
+  expect not text_during(period).contains("Days charged")
+}
+
+test "the days charged are given even if the rent is for the whole month" {
+  expect text_during(Period { month: on(1).year_month(), died: on(29), room_cleared: on(30) })
+    .contains("\n\nDays charged: 30 for rent, 29 for meals and care.\n")
+}
+
 test "the amount that's set aside for a partner at home is explained" {
   partner = Partner {
     relation: :cohabiting,
@@ -341,6 +396,11 @@ fn lives_there_all_month(period: Period) -> Bool {
 
 fn expected_ending(statement: Statement) -> List<Text> {
   var lines = List<Text>()
+  days = statement.days()
+  if not lives_there_all_month(statement.period) {
+    lines.push("Days charged: {days.rent} for rent, {days.meals_and_care} for meals and care.")
+  }
+
   if statement.protected_for_food > 0 {
     lines.push(
       "A further {plus(statement.protected_for_food)} is protected for food on the days away."
