@@ -3,6 +3,7 @@ pub module
 
 import json { Json }
 import time { Date, YearMonth }
+import ./absences { Absence, WaitingDays, are_apart }
 import ./charges { Charges, Kronor }
 
 pub data Facts { period: Period, resident: Resident, partner: Partner? = none, rates: Rates }
@@ -14,7 +15,8 @@ pub data Period {
   moved_in: Date? = none,   // The first day living there.
   moved_out: Date? = none,  // This or `died` is the last day living there.
   died: Date? = none,
-  room_cleared: Date? = none,  // The last day of rent. It defaults to the last day living there.
+  room_cleared: Date? = none,    // The last day of rent. It defaults to the last day living there.
+  absences: List<Absence> = [],  // In any order.
 }
   where 0 <= days_away <= time.days_in_month(month.year, month.month),
     "days_away must be from 0 to the number of days in the month",
@@ -32,7 +34,9 @@ pub data Period {
     days_within(month, none, room_cleared else moved_out else died) > 0,
     "moved_out or died is before the month, which leaves no day of rent without room_cleared",
     days_away <= days_within(month, moved_in, moved_out else died),
-    "days_away can't be above the days living there in the month"
+    "days_away can't be above the days living there in the month",
+    days_away == 0 or absences.is_empty(), "days_away can't be above zero along with absences",
+    are_apart(absences), "two absences can't share a day"
 
 pub data Resident {
   income: Kronor,  // After tax, and including any housing supplement.
@@ -58,9 +62,10 @@ pub data Rates {
   meals_price: Kronor,
   care_price: Kronor,
   care_ceiling: Kronor,
-  personal_allowance: Kronor,  // What a resident keeps after paying for rent, meals and care.
-  partner_allowance: Kronor,   // What a partner at home keeps after paying for housing.
-  food_allowance: Kronor = 0,  // The part of the minimum amount that's for food.
+  personal_allowance: Kronor,     // What a resident keeps after paying for rent, meals and care.
+  partner_allowance: Kronor,      // What a partner at home keeps after paying for housing.
+  food_allowance: Kronor = 0,     // The part of the minimum amount that's for food.
+  waiting_days: WaitingDays = 0,  // The first days of an absence, which are still charged for.
 }
 
 // How many of the month's days are charged for, and how many were spent away.

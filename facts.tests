@@ -1,4 +1,4 @@
-// Every name is here, and no two have the same value.
+// Every name but the period's dates is here, and no two have the same value.
 const complete = """
   \{
     "period": \{"month": "2028-02", "days_away": 29},
@@ -9,7 +9,7 @@ const complete = """
     },
     "rates": \{
       "meals_price": 8, "care_price": 9, "care_ceiling": 10,
-      "personal_allowance": 11, "partner_allowance": 12, "food_allowance": 13
+      "personal_allowance": 11, "partner_allowance": 12, "food_allowance": 13, "waiting_days": 14
     }
   }
   """
@@ -42,6 +42,7 @@ test "each name is read into its own field" {
       personal_allowance: 11,
       partner_allowance: 12,
       food_allowance: 13,
+      waiting_days: 14,
     },
   }
 
@@ -56,6 +57,7 @@ test "an optional number that's left out is zero" {
     ("extra_costs", 4),
     ("extra_costs", 7),
     ("food_allowance", 13),
+    ("waiting_days", 14),
   )
 
   entry = ", \"{name}\": {value}"
@@ -225,4 +227,65 @@ test "a date that doesn't exist is refused by its name" {
   wrong = each("2027-04-31", "2027-04", "21/4/2027")
   expect refusal_of_period("\"{name}\": \"{wrong}\"")
     == "\"period.{name}\": must be a date, such as 2026-01-02"
+}
+
+test "waiting_days is from 0 to 365" {
+  expect read_changed(": 14", ": 365").rates.waiting_days == 365
+  expect refusal_of_changed(": 14", each(": -1", ": 366"))
+    == `"rates.waiting_days": must be 0 to 365`
+}
+
+const in_hospital = `{"from": "2027-04-05", "to": "2027-04-08", "reason": "hospital"}`
+
+test "absences are read in the order given, and may touch or have no end" {
+  expect read_period(
+    `"days_away": 0, "absences": [{"from": "2027-04-09", "reason": "other"}, ` + in_hospital + "]"
+  ).absences
+    == [
+      Absence { from: date("2027-04-09"), reason: :other },
+      Absence { from: date("2027-04-05"), to: date("2027-04-08"), reason: :hospital },
+    ]
+}
+
+test "a mistake in an absence is refused by its name" {
+  (absence, message) = each(
+    (
+      `{"from": "2027-04-20", "to": "2027-04-19", "reason": "other"}`,
+      `"period.absences[1]": to can't be before from`,
+    ),
+    (`{"to": "2027-04-19", "reason": "other"}`, `"period.absences[1].from": is needed`),
+    (`{"from": "2027-04-20"}`, `"period.absences[1].reason": is needed`),
+    (
+      `{"from": "2027-04-20", "reason": "holiday"}`,
+      `"period.absences[1].reason": must be hospital or other`,
+    ),
+  )
+
+  expect refusal_of_period("\"absences\": [{in_hospital}, {absence}]") == message
+}
+
+// Otherwise it would be read as an absence that hasn't ended.
+test "a misspelled end of an absence is refused" {
+  expect read_period(
+    `"absences": [{"from": "2027-04-05", "til": "2027-04-08", "reason": "other"}]`
+  ) fails json.Error { .. }
+}
+
+test "two absences that share a day are refused" {
+  other = each(
+    `{"from": "2027-04-08", "to": "2027-04-09", "reason": "other"}`,
+    `{"from": "2027-04-06", "to": "2027-04-06", "reason": "other"}`,
+    `{"from": "2026-01-01", "reason": "other"}`,
+    in_hospital,
+  )
+
+  expect refusal_of_period("\"absences\": [{in_hospital}, {other}]")
+    == `"period": two absences can't share a day`
+}
+
+test "days_away is refused along with an absence, even one in another month" {
+  absence = in_hospital.replace("-04-", each("-04-", "-01-"))
+  expect refusal_of_period("\"days_away\": 1, \"absences\": [{absence}]")
+    == `"period": days_away can't be above zero along with absences`
+  expect read_period(`"days_away": 1, "absences": []`).days_away == 1
 }

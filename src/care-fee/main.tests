@@ -66,7 +66,7 @@ test "--json gives each amount its own name" with scenarios {
   with_tool(() => {
     expect run_command("--json", input: couple).stdout == on_one_line("""
       \{
-        "period": \{"month": "2027-02", "days_away": 7},
+        "period": \{"month": "2027-02", "days_away": 7, "absences": []},
         "charges": [
           \{"item": "rent", "amount": 7000},
           \{"item": "meals", "amount": 4000},
@@ -123,6 +123,7 @@ test "a statement that was saved without days reads back, with the same days and
   statement = fee.calculate(facts.from_json(example_facts))
   saved = json.encode(statement)
     .replace(`,"days":{"rent":31,"meals_and_care":28,"away":3,"waiting":0}`, "")
+    .replace(`,"absences":[]`, "")
   expect not saved.contains(`"days"`)
 
   read_back = json.decode_strict<fee.Statement>(saved)
@@ -135,7 +136,7 @@ test "--json gives the dates, the days and the reductions for a part month" with
   with_tool(() => {
     printed =
       json.parse(run_command("--json", valid.replace(`{"month": "2027-02"}`, period)).stdout)
-    expect printed.at("period").json() == period
+    expect printed.at("period").json() == period.replace("}", `,"absences":[]}`)
     expect printed.at("days").json() == `{"rent":14,"meals_and_care":5,"away":2,"waiting":0}`
     expect printed.at("reductions").item(4).json()
       == `{"item":"rent","reason":"part_month","amount":3500}`
