@@ -3,7 +3,7 @@ pub module
 
 import json { Json }
 import time { Date, YearMonth }
-import ./absences { Absence, WaitingDays, are_apart }
+import ./absences { Absence, WaitingDays, are_apart, count_away }
 import ./charges { Charges, Kronor }
 
 pub data Facts { period: Period, resident: Resident, partner: Partner? = none, rates: Rates }
@@ -95,6 +95,8 @@ fn is_misshapen_residence(e: json.Error) -> Bool {
     and not e.path.starts_with("partner.lives.at_home.")
 }
 
+pub fn Facts.count_days(self) -> Days { @period.count_days(@rates.waiting_days) }
+
 pub fn Facts.prices(self) -> Charges {
   Charges { rent: @resident.rent, meals: @rates.meals_price, care: @rates.care_price }
 }
@@ -103,7 +105,7 @@ pub fn Facts.prices(self) -> Charges {
 // rounded up in their favor. `died` is left out, since the days after a death get none.
 pub fn Facts.food_money(self) -> Kronor {
   elsewhere = @period.days() - days_within(@period.month, @period.moved_in, @period.moved_out)
-  (@rates.food_allowance * (@period.count_days().away + elsewhere)).ceil_div(@period.days())
+  (@rates.food_allowance * (@count_days().away + elsewhere)).ceil_div(@period.days())
 }
 
 pub fn Period.days(self) -> Int { time.days_in_month(@month.year, @month.month) }
@@ -117,12 +119,15 @@ pub fn Period.days_living_there(self) -> Int {
   days_within(@month, @moved_in, @moved_out else @died)
 }
 
-pub fn Period.count_days(self) -> Days {
+pub fn Period.count_days(self, waiting_days: WaitingDays) -> Days {
+  (first, last) = span_within(@month, @moved_in, @moved_out else @died)
+  (absent, waiting) = count_away(@absences, first, last, waiting_days)
+  away = @days_away + absent
   Days {
     rent: @days_of_rent(),
-    meals_and_care: @days_living_there() - @days_away,
-    away: @days_away,
-    waiting: 0,
+    meals_and_care: @days_living_there() - away + waiting,
+    away,
+    waiting,
   }
 }
 
@@ -130,11 +135,17 @@ fn is_in_order(first: Date?, last: Date?) -> Bool {
   time.days_between(first else return true, last else return true) >= 0
 }
 
-// How many of the month's days are from `first` through `last`. A missing date sets no limit.
+// How many of the month's days are from `first` through `last`.
 fn days_within(month: YearMonth, first: Date?, last: Date?) -> Int {
-  var from = month.first_day().day_number()
+  (from, to) = span_within(month, first, last)
+  max(to - from + 1, 0)
+}
+
+// Cuts `first` through `last` down to the month, as day numbers. A missing date sets no limit.
+fn span_within(month: YearMonth, first: Date?, last: Date?) -> (Int, Int) {
+  var from: Int = month.first_day().day_number()
   var to = from + time.days_in_month(month.year, month.month) - 1
   if first is some(date) { from = max(from, date.day_number()) }
   if last is some(date) { to = min(to, date.day_number()) }
-  max(to - from + 1, 0)
+  (from, to)
 }

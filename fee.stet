@@ -35,7 +35,7 @@ pub Statement is Equal
 pub Statement is Json { counted_days as "days" }
 
 // A statement that was saved without its days has no dates either, so its period gives them.
-pub fn Statement.days(self) -> Days { @counted_days else @period.count_days() }
+pub fn Statement.days(self) -> Days { @counted_days else @period.count_days(waiting_days: 0) }
 
 // The charges as they stand after each step.
 data Steps {
@@ -49,7 +49,7 @@ data Steps {
 
 pub fn calculate(facts: Facts) -> Statement {
   Assessment { used, other } = means.assess(facts)
-  days = facts.period.count_days()
+  days = facts.count_days()
   steps = reduce(facts, days, used)
   Steps { prices, capped, affordable, for_stay, prorated, due } = steps
 

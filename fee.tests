@@ -1,4 +1,5 @@
 import time { Date }
+import ./absences { Absence }
 import ./facts { Home, Partner, Rates, Relation, Resident }
 
 const period = Period { month: time.YearMonth { year: 2027, month: 4 } }
@@ -262,7 +263,8 @@ test "both of the spouses' calculations protect the food money" {
 fn on(day: Int, month: Int = 4) -> Date { Date.of(2027, month, day) else panic("it's a date") }
 
 fn during(stay: Period, income: Kronor = 25_000) -> Facts {
-  Facts { ..away(april, 0, income, food: 2400), period: stay }
+  facts = away(april, 0, income, food: 2400)
+  Facts { ..facts, period: stay, rates: Rates { ..facts.rates, waiting_days: 3 } }
 }
 
 test "the month of moving in is charged from that day" {
@@ -354,4 +356,95 @@ test "a month that's split by a move never costs more than the whole" (facts: Fa
         + calculate(Facts { ..facts, period: second }).amount_due
       <= whole.amount_due
   }
+}
+
+fn absent(absences: List<Absence>) -> Statement {
+  calculate(during(Period { month: april, absences }))
+}
+
+test "the first days of an absence are charged for, and get food money" {
+  statement = absent([Absence { from: on(5), to: on(14), reason: :other }])
+  expect statement.days() == Days { rent: 30, meals_and_care: 23, away: 10, waiting: 3 }
+  expect lines_for(statement, :days_away) == [(:care, 621), (:meals, 980)]
+  expect statement.protected_for_food == 800
+  expect statement.amount_due == 12_059
+}
+
+test "days in hospital and a plain days_away have no waiting" {
+  expect absent([Absence { from: on(5), to: on(14), reason: :hospital }]).amount_due == 11_373
+  expect calculate(during(Period { month: april, days_away: 10 })).amount_due == 11_373
+}
+
+test "absences that touch form one run, whatever their reasons and order" {
+  statement = absent([
+    Absence { from: on(7), to: on(10), reason: :other },
+    Absence { from: on(5), to: on(6), reason: :hospital },
+  ])
+
+  expect statement.days() == Days { rent: 30, meals_and_care: 25, away: 6, waiting: 1 }
+  expect statement.amount_due == 12_516
+}
+
+test "a day at the home between two absences starts the waiting again" {
+  expect absent([
+    Absence { from: on(1), to: on(5), reason: :other },
+    Absence { from: on(7), to: on(10), reason: :other },
+  ]).days().waiting == 6
+}
+
+test "waiting days are counted from a start in an earlier month" {
+  (from, waiting, amount_due, named) =
+    each((30, 1, 7028, Determiner.ceiling), (29, 0, 6800, Determiner.price))
+
+  statement = absent([Absence { from: on(from, month: 3), reason: :other }])
+  expect statement.days() == Days { rent: 30, meals_and_care: waiting, away: 30, waiting }
+  expect statement.amount_due == amount_due
+  expect statement.determined_by == named
+}
+
+test "an absence that began before moving in is away from that day, and waits from its start" {
+  absences: List<Absence> = [Absence { from: on(19), to: on(25), reason: :other }]
+  expect calculate(during(Period { month: april, moved_in: on(21), absences })).days()
+    == Days { rent: 10, meals_and_care: 6, away: 5, waiting: 1 }
+}
+
+test "the longest wait reaches back a year, through absences that ended long ago" {
+  start = Date.of(2026, 4, 11) else panic("it's a date")
+  stay = Period {
+    month: april,
+    absences: [
+      Absence { from: on(1, month: 1), reason: :other },
+      Absence { from: start, to: on(1, month: 1).plus_days(-1), reason: :hospital },
+    ],
+  }
+
+  expect stay.count_days(waiting_days: 365).waiting == 10
+}
+
+test "a married resident moves in, goes to hospital and dies in one month" {
+  stay = Period {
+    month: april,
+    moved_in: on(4),
+    died: on(20),
+    room_cleared: on(27),
+    absences: [Absence { from: on(14), reason: :hospital }],
+  }
+
+  spouse = Partner {
+    relation: :married,
+    income: 13_000,
+    lives: :at_home(Home { housing_cost: 6200 }),
+  }
+
+  statement = calculate(Facts { ..during(stay, income: 21_000), partner: spouse })
+  expect statement.days() == Days { rent: 24, meals_and_care: 10, away: 7, waiting: 0 }
+  expect statement.means.calculation == :half_of_joint_income
+  expect lines_for(statement, :ceiling) == [(:care, 440)]
+  expect lines_for(statement, :means) == [(:care, 1560)]
+  expect lines_for(statement, :part_month) == [(:care, 477), (:meals, 1820), (:rent, 1360)]
+  expect lines_for(statement, :days_away) == [(:care, 257), (:meals, 980)]
+  expect statement.protected_for_food == 800
+  expect statement.amount_due == 7206
+  expect statement.determined_by == :means
+  expect statement.due_by_other_calculation == 7726
 }

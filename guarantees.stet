@@ -198,7 +198,7 @@ pub proof fn each_calculation_is_priced_exactly(facts: Facts) {
 // A lemma that ties the calculation's steps to the terms above, whatever the means are.
 proof fn each_step_is_exact(facts: Facts, spare: Kronor) {
   spec affordable = facts.prices().under_ceiling(facts.rates.care_ceiling).within_means(spare)
-  spec days = facts.period.count_days()
+  spec days = facts.count_days()
   spec prorated = affordable.for_days(days.rent, days.meals_and_care, facts.period.days())
   spec due = prorated.within_means(max(spare - facts.food_money(), 0))
   claim every item: Item {
@@ -231,7 +231,7 @@ proof fn lower_means_never_cost_more(facts: Facts, lower: Kronor, higher: Kronor
 
   spec capped = facts.prices().under_ceiling(facts.rates.care_ceiling)
   spec period = facts.period
-  spec days = period.count_days()
+  spec days = facts.count_days()
   claim capped.within_means(lower).for_days(days.rent, days.meals_and_care, period.days()).total()
     <= capped.within_means(higher).for_days(days.rent, days.meals_and_care, period.days()).total()
 }

@@ -16,10 +16,12 @@ pub fn render(statement: Statement) -> Text {
     rows += [Row()] + partner_rows(budget, calculation)
   }
 
-  var text = "{heading(statement.period)}\n\n{unicode.format_table(rows, [:left, :right])}\n"
   days = statement.days()
-  if is_part_month(statement.period) {
+  var text =
+    "{heading(statement.period, days.away)}\n\n{unicode.format_table(rows, [:left, :right])}\n"
+  if is_part_month(statement.period) or days.waiting > 0 {
     text.add("Days charged: {days.rent} for rent, {days.meals_and_care} for meals and care.\n")
+    if days.waiting > 0 { text.add("Waiting days among them: {days.waiting}.\n") }
   }
 
   food_money = statement.protected_for_food
@@ -35,10 +37,10 @@ pub fn render(statement: Statement) -> Text {
   text
 }
 
-fn heading(period: Period) -> Text {
+fn heading(period: Period, days_away: Int) -> Text {
   title = "Care home fee for {time.month_names[period.month.month - 1]} {period.month.year}"
-  if period.days_away == 0 { return title }
-  "{title}, with {period.days_away} of {period.days()} days away"
+  if days_away == 0 { return title }
+  "{title}, with {days_away} of {period.days()} days away"
 }
 
 fn is_part_month(period: Period) -> Bool { period.days_living_there() < period.days() }

@@ -1,4 +1,5 @@
 import time { Date }
+import ./absences { Absence }
 import ./charges { Kronor }
 import ./facts { Facts, Home, Partner, Rates, Relation, Residence, Resident }
 
@@ -143,7 +144,8 @@ fn on(day: Int, of_month: Int = 4) -> Date {
 }
 
 fn text_during(period: Period) -> Text {
-  text_for(Facts { ..with_food(25_000, days_away: 0, food_allowance: 2400), period })
+  facts = with_food(25_000, days_away: 0, food_allowance: 2400)
+  text_for(Facts { ..facts, period, rates: Rates { ..facts.rates, waiting_days: 3 } })
 }
 
 test "the page for a part month lists each share, and gives the days charged" {
@@ -191,6 +193,37 @@ test "dates that cover the whole month change nothing on the page" {
 test "the days charged are given even if the rent is for the whole month" {
   expect text_during(Period { month: on(1).year_month(), died: on(29), room_cleared: on(30) })
     .contains("\n\nDays charged: 30 for rent, 29 for meals and care.\n")
+}
+
+fn text_with(absence: Absence) -> Text {
+  text_during(Period { month: on(1).year_month(), absences: [absence] })
+}
+
+test "the heading counts the waiting days as away, and the closing sentences give them" {
+  text = text_with(Absence { from: on(5), to: on(14), reason: :other })
+  expect text.starts_with("Care home fee for April 2027, with 10 of 30 days away\n")
+  expect text.ends_with("""
+    kr
+
+    Days charged: 30 for rent, 23 for meals and care.
+    Waiting days among them: 3.
+    A further 800 kr is protected for food on the days away.
+    The ceiling determined the fee: the price of care is above it.
+
+    """)
+}
+
+test "days in hospital give the same page as a plain days_away" {
+  text = text_with(Absence { from: on(5), to: on(14), reason: :hospital })
+  expect text == text_during(Period { month: on(1).year_month(), days_away: 10 })
+  expect not text.contains("Days charged")
+}
+
+test "a resident who is away all month is told that only the rent is due once the waiting is over" {
+  expect text_with(Absence { from: on(30, of_month: 3), reason: :other })
+    .ends_with("The ceiling determined the fee: the price of care is above it.\n")
+  expect text_with(Absence { from: on(29, of_month: 3), reason: :other })
+    .ends_with("The price determined the fee: you were away all month, so only the rent is due.\n")
 }
 
 test "the amount that's set aside for a partner at home is explained" {
@@ -305,15 +338,15 @@ fn unless_zero(label: Str, amount: Int) -> List<Text> {
   if amount == 0 { [] } else { ["  {label} | {minus(amount)}"] }
 }
 
-fn expected_heading(period: Period) -> Text {
+fn expected_heading(period: Period, days_away: Int) -> Text {
   names = [
     "January", "February", "March", "April", "May", "June", "July", "August", "September",
     "October", "November", "December",
   ]
 
   var line = "Care home fee for {names[period.month.month - 1]} {period.month.year}"
-  if period.days_away > 0 {
-    line.add(", with {period.days_away} of {period.month.last_day().day} days away")
+  if days_away > 0 {
+    line.add(", with {days_away} of {period.month.last_day().day} days away")
   }
 
   line
@@ -397,10 +430,11 @@ fn lives_there_all_month(period: Period) -> Bool {
 fn expected_ending(statement: Statement) -> List<Text> {
   var lines = List<Text>()
   days = statement.days()
-  if not lives_there_all_month(statement.period) {
+  if not lives_there_all_month(statement.period) or days.waiting > 0 {
     lines.push("Days charged: {days.rent} for rent, {days.meals_and_care} for meals and care.")
   }
 
+  if days.waiting > 0 { lines.push("Waiting days among them: {days.waiting}.") }
   if statement.protected_for_food > 0 {
     lines.push(
       "A further {plus(statement.protected_for_food)} is protected for food on the days away."
@@ -436,7 +470,7 @@ fn without_padding(line: Str) -> Text {
 fn expect_a_true_page(facts: Facts) {
   statement = fee.calculate(facts)
   sections = [
-    expected_heading(facts.period),
+    expected_heading(facts.period, statement.days().away),
     expected_bill(facts, statement).join("\n"),
     expected_means(facts, statement).join("\n"),
     expected_partner(facts, statement).join("\n"),

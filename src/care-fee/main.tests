@@ -204,6 +204,28 @@ test "more days away than the month has are refused" with scenarios {
   })
 }
 
+test "dates that can't be billed are refused, and a field at fault is named" with scenarios {
+  (entries, name) = each(
+    (`"moved_in": "2027-05-01"`, "moved_in"),
+    (`"died": "2027-03-25"`, "died"),
+    (`"moved_in": "2027-04-31"`, "moved_in"),
+    (`"moved_in": "2027-04-21", "days_away": 11`, "days_away"),
+    (`"died": "2027-04-10", "room_cleared": "2027-04-09"`, "room_cleared"),
+    (
+      `"absences": [{"from": "2027-04-05", "to": "2027-04-08", "reason": "other"}, `
+        + `{"from": "2027-04-08", "to": "2027-04-09", "reason": "other"}]`,
+      "absences",
+    ),
+  )
+
+  with_tool(() => {
+    refused = run_changed(`02"`, `04", ` + entries)
+    expect refused.exit_code == 1
+    expect refused.stdout == ""
+    expect refused.stderr.contains(name)
+  })
+}
+
 test "any facts read back from JSON" (entered: facts.Facts) {
   expect facts.from_json(json.encode(entered)) == entered
 }
