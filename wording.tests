@@ -1,5 +1,5 @@
 import time { Date }
-import ./absences { Absence }
+import ./absences { Absence, AwayFor }
 import ./charges { Kronor }
 import ./facts { Facts, Home, Partner, Rates, Relation, Residence, Resident }
 
@@ -519,6 +519,25 @@ test "the whole page is true for ordinary households" {
   }
 }
 
+test "the whole page is true for ordinary stays and absences" {
+  (moved_out, died, room_cleared) =
+    each<(Date?, Date?, Date?)>((none, none, none), (on(20), none, none), (none, on(21), on(27)))
+
+  period = Period {
+    month: on(1).year_month(),
+    moved_in: each(none, some(on(4))),
+    moved_out,
+    died,
+    room_cleared,
+    absences: [Absence { from: on(each(1, 14)), reason: each(AwayFor.all) }],
+  }
+
+  for thousands in 5..=20 {
+    facts = with_food(thousands * 1000 + 50, days_away: 0, food_allowance: 2400)
+    expect_a_true_page(Facts { ..facts, period, rates: Rates { ..facts.rates, waiting_days: 2 } })
+  }
+}
+
 // The harm: a family hands over what the page says is needed, and one of the two is left short.
 // This goes by the incomes that they really have, whichever calculation was used.
 fn expect_the_page_to_leave_both_enough(facts: Facts) {
@@ -537,6 +556,7 @@ fn expect_the_page_to_leave_both_enough(facts: Facts) {
   expect paid == 0
     or i128(left_for_food) * facts.period.days()
       >= facts.rates.food_allowance * facts.period.days_away
+  expect paid == 0 or left_for_food >= fee.calculate(facts).protected_for_food
 }
 
 test "a couple who follow the page both have enough" (facts: Facts, partner: Partner, home: Home) {
@@ -574,4 +594,23 @@ test "in a month wholly away, the page names a limit only if the rent was lowere
   }
 
   expect page.lines().filter(line => line.contains("determined")).join("\n") == expected
+}
+
+test "with only rent due, the page names a limit only if its share was lowered" (facts: Facts) {
+  for day in 1..=30 {
+    period = Period {
+      month: on(1).year_month(),
+      moved_out: on(31, of_month: 3),
+      room_cleared: on(day),
+    }
+
+    page = text_for(Facts { ..facts, period })
+    expected = if printed_total(page, "Amount due") == facts.resident.rent * day / 30 {
+      "The price determined the fee: only the rent is due."
+    } else {
+      "Your means determined the fee: it was reduced to what you can pay."
+    }
+
+    expect page.lines().filter(line => line.contains("determined")).join("\n") == expected
+  }
 }

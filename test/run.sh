@@ -47,6 +47,25 @@ expect_exit 0 "$PROGRAM" away.json
 expect_text out '^A further 967 741 935 483 870 kr is protected'
 expect_text out '^Amount due  *32 258 064 516 128 kr$'
 
+# An absence for nearly every day of 300 years, latest first, with the longest wait. The months are
+# cut at 28 days, so every run is short, and all of its days are waiting days.
+{
+  echo '{"period": {"month": "9999-12", "moved_in": "0000-01-01", "absences": ['
+  awk 'BEGIN {
+    for (year = 9999; year >= 9700; year--) for (month = 12; month >= 1; month--)
+      for (day = 28; day >= 1; day--) {
+        date = sprintf("%04d-%02d-%02d", year, month, day)
+        printf "{\"from\": \"%s\", \"to\": \"%s\", \"reason\": \"other\"},\n", date, date
+      }
+  }'
+  echo '{"from": "9999-12-31", "reason": "hospital"}]},'
+  sed -e 1,2d -e 's/"personal_allowance": 1/&, "waiting_days": 365/' largest.json
+} > absences.json
+expect_exit 0 "$PROGRAM" absences.json
+expect_text out ', with 29 of 31 days away$'
+expect_text out '^Days charged: 31 for rent, 30 for meals and care\.$'
+expect_text out '^Waiting days among them: 28\.$'
+
 echo '{}' > empty.json
 expect_exit 1 "$PROGRAM" empty.json
 expect_text err 'is needed'
