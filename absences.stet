@@ -1,7 +1,7 @@
 // The times that a resident is away from the care home. A day is given by its date's day number.
 pub module
 
-import time { Date }
+import time { Date, DayNumber }
 
 pub type AwayFor = hospital | other
 pub type WaitingDays = Int where 0 <= it <= 365
@@ -29,34 +29,80 @@ pub fn are_apart(absences: [Absence]) -> Bool {
 // Counts the days away from `first` through `last`, and the waiting days among them.
 pub fn count_away(
   absences: [Absence],
-  first: Int,
-  last: Int,
+  first: DayNumber,
+  last: DayNumber,
   waiting_days: WaitingDays,
 ) -> (Int, Int) {
-  // No others can matter, and this keeps a long list from being searched for each day.
-  nearby = absences.filter(absence => {
-    absence.from.day_number() <= last and not absence.has_ended_before(first - waiting_days)
-  })
+  claim never panics
+  claim terminates
+  claim result.0 == range_list(first, last + 1).count(day => is_absent(absences, day))
+  claim result.1
+    == range_list(first, last + 1).count(day => is_waiting(absences, day, waiting_days))
+  claim 0 <= result.1 <= result.0 <= max(last + 1 - first, 0)
+  claim if absences.is_empty() { result.0 == 0 }
 
+  nearby = overlapping(absences, first - waiting_days, last)
   var away = 0, waiting = 0
   for day in first..last + 1 {
+    invariant away == range_list(first, day).count(each => is_absent(absences, each))
+    invariant waiting
+      == range_list(first, day).count(each => is_waiting(absences, each, waiting_days))
+    invariant 0 <= waiting <= away <= day - first
+    invariant if absences.is_empty() { away == 0 }
+
+    prove is_waiting(nearby, day, waiting_days) == is_waiting(absences, day, waiting_days)
+    prove if is_waiting(absences, day, waiting_days) { is_absent(absences, day) }
     if not is_away(nearby, day) { continue }
     away += 1
-    if not is_in_hospital(nearby, day) and is_early_in_run(nearby, day, waiting_days) {
-      waiting += 1
-    }
+    if is_waiting_day(nearby, day, waiting_days) { waiting += 1 }
   }
 
   (away, waiting)
 }
 
-fn is_away(absences: [Absence], day: Int) -> Bool { absences.any(absence => absence.covers(day)) }
+// Leaving out the others keeps a long list from being searched for each day.
+fn overlapping(absences: [Absence], first: Int, last: Int) -> List<Absence> {
+  claim every day in first..last + 1 { is_absent(result, day) == is_absent(absences, day) }
+  claim every day in first..last + 1 {
+    is_absent_for(result, day, :other) == is_absent_for(absences, day, :other)
+  }
 
-fn is_in_hospital(absences: [Absence], day: Int) -> Bool {
-  absences.any(absence => absence.reason == :hospital and absence.covers(day))
+  absences.filter(
+    absence => absence.from.day_number() <= last and not absence.has_ended_before(first)
+  )
+}
+
+fn is_away(absences: [Absence], day: Int) -> Bool {
+  claim result == is_absent(absences, day)
+
+  absences.any(absence => absence.covers(day))
 }
 
 // A day is among its run's first three, say, if one of the three before it wasn't spent away.
-fn is_early_in_run(absences: [Absence], day: Int, waiting_days: WaitingDays) -> Bool {
-  any earlier in day - waiting_days..day { not is_away(absences, earlier) }
+fn is_waiting_day(absences: [Absence], day: DayNumber, waiting_days: WaitingDays) -> Bool {
+  claim result == is_waiting(absences, day, waiting_days)
+
+  absences.any(absence => absence.reason == :other and absence.covers(day))
+    and any earlier in day - waiting_days..day { not is_away(absences, earlier) }
+}
+
+pub spec fn includes(absence: Absence, day: Int) -> Bool {
+  absence.from.day_number() <= day and (absence.to is not some(last) or day <= last.day_number())
+}
+
+pub spec fn is_absent(absences: [Absence], day: Int) -> Bool {
+  opaque
+  any absence in absences { includes(absence, day) }
+}
+
+pub spec fn is_absent_for(absences: [Absence], day: Int, reason: AwayFor) -> Bool {
+  opaque
+  any absence in absences { absence.reason == reason and includes(absence, day) }
+}
+
+// An `other` day that doesn't follow `waiting_days` days away in a row.
+pub spec fn is_waiting(absences: [Absence], day: Int, waiting_days: Int) -> Bool {
+  opaque
+  is_absent_for(absences, day, :other)
+    and not every earlier in day - waiting_days..day { is_absent(absences, earlier) }
 }

@@ -30,6 +30,8 @@ pub fn Charges.within_means(self, available: Kronor) -> Charges {
 // The share of a month's charges that falls on some of its `days`.
 pub fn Charges.for_days(self, of_rent: Int, of_meals_and_care: Int, days: Int) -> Charges {
   proved require 0 <= of_rent <= days, 0 <= of_meals_and_care <= days, 1 <= days <= 31
+  claim result.rent <= @rent and result.meals <= @meals and result.care <= @care
+  claim if of_rent == days and of_meals_and_care == days { result == self }
 
   // Rounding down gives the part of a krona to the resident.
   Charges {

@@ -101,11 +101,20 @@ pub fn Facts.prices(self) -> Charges {
   Charges { rent: @resident.rent, meals: @rates.meals_price, care: @rates.care_price }
 }
 
-// What the resident needs for food on the days away, and before or after living at the home. It's
-// rounded up in their favor. `died` is left out, since the days after a death get none.
-pub fn Facts.food_money(self) -> Kronor {
+// The days away, and those before or after living at the home. `died` is left out, since the days
+// after a death get no food money.
+pub fn Facts.days_of_food(self) -> Int {
+  claim never panics
+  claim terminates
+  claim 0 <= result <= @period.days()
+
   elsewhere = @period.days() - days_within(@period.month, @period.moved_in, @period.moved_out)
-  (@rates.food_allowance * (@count_days().away + elsewhere)).ceil_div(@period.days())
+  @count_days().away + elsewhere
+}
+
+// What the resident needs for food on those days, rounded up in their favor.
+pub fn Facts.food_money(self) -> Kronor {
+  (@rates.food_allowance * @days_of_food()).ceil_div(@period.days())
 }
 
 pub fn Period.days(self) -> Int { time.days_in_month(@month.year, @month.month) }
@@ -120,6 +129,10 @@ pub fn Period.days_living_there(self) -> Int {
 }
 
 pub fn Period.count_days(self, waiting_days: WaitingDays) -> Days {
+  claim never panics
+  claim terminates
+  claim result.rent <= @days() and result.meals_and_care <= @days_living_there() <= @days()
+
   (first, last) = span_within(@month, @moved_in, @moved_out else @died)
   (absent, waiting) = count_away(@absences, first, last, waiting_days)
   away = @days_away + absent

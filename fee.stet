@@ -48,10 +48,12 @@ data Steps {
 }
 
 pub fn calculate(facts: Facts) -> Statement {
+  claim never panics
+  claim terminates
+
   Assessment { used, other } = means.assess(facts)
-  days = facts.count_days()
-  steps = reduce(facts, days, used)
-  Steps { prices, capped, affordable, for_stay, prorated, due } = steps
+  steps = reduce(facts, used)
+  Steps { prices, due, .. } = steps
 
   Statement {
     period: facts.period,
@@ -60,23 +62,19 @@ pub fn calculate(facts: Facts) -> Statement {
       Charge { item: :meals, amount: prices.meals },
       Charge { item: :care, amount: prices.care },
     ],
-    reductions: reductions(:ceiling, prices, capped)
-      + reductions(:means, capped, affordable)
-      + reductions(:part_month, affordable, for_stay)
-      + reductions(:days_away, for_stay, prorated)
-      + reductions(:food, prorated, due),
+    reductions: all_reductions(steps),
     due,
     amount_due: due.total(),
-    determined_by: determiner(facts.period, days, steps),
+    determined_by: determiner(facts, steps),
     means: used,
     available_for_care: max(used.available() - prices.rent - prices.meals, 0),
-    due_by_other_calculation: other.map(assessed => reduce(facts, days, assessed).due.total()),
+    due_by_other_calculation: other.map(assessed => reduce(facts, assessed).due.total()),
     protected_for_food: facts.food_money(),
-    counted_days: days,
+    counted_days: facts.count_days(),
   }
 }
 
-fn reduce(facts: Facts, days: Days, assessed: Means) -> Steps {
+fn reduce(facts: Facts, assessed: Means) -> Steps {
   prices = facts.prices()
   capped = prices.under_ceiling(facts.rates.care_ceiling)
   affordable = capped.within_means(assessed.available())
@@ -84,6 +82,7 @@ fn reduce(facts: Facts, days: Days, assessed: Means) -> Steps {
   // These come after the means, or a resident of small means would get nothing back for the days.
   // Both are shares of the full month, so that nothing is rounded twice.
   period = facts.period
+  days = facts.count_days()
   for_stay = affordable.for_days(days.rent, period.days_living_there(), period.days())
   prorated = affordable.for_days(days.rent, days.meals_and_care, period.days())
 
@@ -92,14 +91,12 @@ fn reduce(facts: Facts, days: Days, assessed: Means) -> Steps {
   Steps { prices, capped, affordable, for_stay, prorated, due }
 }
 
-fn determiner(period: Period, days: Days, steps: Steps) -> Determiner {
+fn determiner(facts: Facts, steps: Steps) -> Determiner {
   Steps { prices, capped, affordable, prorated, due, .. } = steps
+  days = facts.count_days()
   if days.meals_and_care == 0 {
-    return if due.rent == prices.for_days(days.rent, 0, period.days()).rent {
-      :price
-    } else {
-      :means
-    }
+    at_full_price = prices.for_days(days.rent, 0, facts.period.days())
+    return if due.rent == at_full_price.rent { :price } else { :means }
   }
 
   if affordable != capped or due != prorated {
@@ -111,9 +108,35 @@ fn determiner(period: Period, days: Days, steps: Steps) -> Determiner {
   }
 }
 
+fn all_reductions(steps: Steps) -> List<Reduction> {
+  proved require is_lowered(steps.prices, steps.capped), is_lowered(steps.capped, steps.affordable)
+  proved require is_lowered(steps.affordable, steps.for_stay),
+    is_lowered(steps.for_stay, steps.prorated)
+  proved require is_lowered(steps.prorated, steps.due)
+  claim result.sum(line => line.amount) == steps.prices.total() - steps.due.total()
+  claim taken_off(result, :rent) == steps.prices.rent - steps.due.rent
+  claim taken_off(result, :meals) == steps.prices.meals - steps.due.meals
+  claim taken_off(result, :care) == steps.prices.care - steps.due.care
+  claim taken_for(result, :ceiling) == steps.prices.total() - steps.capped.total()
+  claim taken_for(result, :means) == steps.capped.total() - steps.affordable.total()
+  claim taken_for(result, :food) == steps.prorated.total() - steps.due.total()
+  claim every line in result {
+    line.amount > 0 and line.amount == taken_by_step(steps, line.reason, line.item)
+  }
+
+  claim every i in 1..result.size { place_in_order(result[i - 1]) < place_in_order(result[i]) }
+
+  Steps { prices, capped, affordable, for_stay, prorated, due } = steps
+  reductions(:ceiling, prices, capped)
+    + reductions(:means, capped, affordable)
+    + reductions(:part_month, affordable, for_stay)
+    + reductions(:days_away, for_stay, prorated)
+    + reductions(:food, prorated, due)
+}
+
 // Lists what one step took off each charge, leaving out those that it didn't change.
 fn reductions(reason: Reason, before: Charges, after: Charges) -> List<Reduction> {
-  proved require after.rent <= before.rent, after.meals <= before.meals, after.care <= before.care
+  proved require is_lowered(before, after)
   claim result.sum(line => line.amount) == before.total() - after.total()
   claim taken_off(result, :rent) == before.rent - after.rent
   claim taken_off(result, :meals) == before.meals - after.meals
@@ -137,6 +160,22 @@ fn reductions(reason: Reason, before: Charges, after: Charges) -> List<Reduction
   ]
 
   lines.filter(line => line.amount > 0)
+}
+
+spec fn is_lowered(before: Charges, after: Charges) -> Bool {
+  after.rent <= before.rent and after.meals <= before.meals and after.care <= before.care
+}
+
+spec fn taken_by_step(steps: Steps, reason: Reason, item: Item) -> Int {
+  (before, after) = match reason {
+    :ceiling => (steps.prices, steps.capped)
+    :means => (steps.capped, steps.affordable)
+    :part_month => (steps.affordable, steps.for_stay)
+    :days_away => (steps.for_stay, steps.prorated)
+    :food => (steps.prorated, steps.due)
+  }
+
+  amount_of(before, item) - amount_of(after, item)
 }
 
 pub spec fn amount_of(charges: Charges, item: Item) -> Int {

@@ -1,8 +1,12 @@
 // What a family can rely on, proved for every input. These are stated on the facts as they were
-// entered. They share only the length of a month with the calculation, so that one slip can't
-// change both.
+// entered. So that one slip can't change both, they share only the length of a month with the
+// calculation, and the counts of its days, which day_guarantees.stet proves.
 import time
 import ./charges { Kronor }
+import ./day_guarantees {
+  have_the_same_days, is_split_by_a_move, no_day_is_counted_twice, the_same_days_are_counted_alike,
+  is_same_stay, keeps_every_day_away, more_days_away_are_never_charged_more,
+}
 import ./facts { Facts, Home }
 import ./fee {
   Charge, Item, Reason, Reduction, Statement, amount_of, calculate, place_in_order, taken_for,
@@ -59,7 +63,19 @@ spec fn days_in_month(facts: Facts) -> Int {
   time.days_in_month(facts.period.month.year, facts.period.month.month)
 }
 
-spec fn is_wholly_away(facts: Facts) -> Bool { facts.period.days_away == days_in_month(facts) }
+spec fn is_at_home_all_month(facts: Facts) -> Bool {
+  facts.period.days_living_there() == days_in_month(facts) and facts.count_days().away == 0
+}
+
+spec fn is_only_rent_charged(facts: Facts) -> Bool { facts.count_days().meals_and_care == 0 }
+
+spec fn share_of(facts: Facts, monthly: Int, days: Int) -> Int {
+  monthly * days / days_in_month(facts)
+}
+
+spec fn full_rent_for_its_days(facts: Facts) -> Int {
+  share_of(facts, facts.resident.rent, facts.count_days().rent)
+}
 
 spec fn rent_and_meals(facts: Facts) -> Int { facts.resident.rent + facts.rates.meals_price }
 
@@ -96,14 +112,13 @@ spec fn after_means(facts: Facts, item: Item, spare: Int) -> Int {
 }
 
 spec fn after_part_month(facts: Facts, item: Item, spare: Int) -> Int {
-  days = if item == :rent { facts.period.days_of_rent() } else { facts.period.days_living_there() }
-  after_means(facts, item, spare) * days / days_in_month(facts)
+  days = if item == :rent { facts.count_days().rent } else { facts.period.days_living_there() }
+  share_of(facts, after_means(facts, item, spare), days)
 }
 
 spec fn after_days_away(facts: Facts, item: Item, spare: Int) -> Int {
-  monthly = after_means(facts, item, spare)
-  days = days_in_month(facts)
-  if item == :rent { monthly } else { monthly * (days - facts.period.days_away) / days }
+  days = if item == :rent { facts.count_days().rent } else { facts.count_days().meals_and_care }
+  share_of(facts, after_means(facts, item, spare), days)
 }
 
 spec fn bill_before_food(facts: Facts, spare: Int) -> Int {
@@ -114,7 +129,7 @@ spec fn bill_before_food(facts: Facts, spare: Int) -> Int {
 
 spec fn food_money(facts: Facts) -> Int {
   days = days_in_month(facts)
-  (facts.rates.food_allowance * facts.period.days_away + days - 1) / days
+  (facts.rates.food_allowance * facts.days_of_food() + days - 1) / days
 }
 
 spec fn bill_within(facts: Facts, spare: Int) -> Int {
@@ -172,6 +187,11 @@ pub proof fn the_other_calculation_is_never_cheaper(facts: Facts) {
   spec statement = calculate(facts)
   claim (statement.due_by_other_calculation is not none) == is_married(facts)
   claim if statement.due_by_other_calculation is some(other) { statement.amount_due <= other }
+
+  spec assessment = means.assess(facts)
+  if assessment.other is some(other) {
+    lower_means_never_cost_more(facts, assessment.used.available(), other.available())
+  }
 }
 
 // The joint income is named only when it leaves less to be charged, so a tie goes to own income.
@@ -199,10 +219,16 @@ pub proof fn each_calculation_is_priced_exactly(facts: Facts) {
 proof fn each_step_is_exact(facts: Facts, spare: Kronor) {
   spec affordable = facts.prices().under_ceiling(facts.rates.care_ceiling).within_means(spare)
   spec days = facts.count_days()
+  spec for_stay =
+    affordable.for_days(days.rent, facts.period.days_living_there(), facts.period.days())
   spec prorated = affordable.for_days(days.rent, days.meals_and_care, facts.period.days())
   spec due = prorated.within_means(max(spare - facts.food_money(), 0))
   claim every item: Item {
     amount_of(affordable, item) == after_means(facts, item, spare)
+  }
+
+  claim every item: Item {
+    amount_of(for_stay, item) == after_part_month(facts, item, spare)
   }
 
   claim every item: Item {
@@ -211,6 +237,16 @@ proof fn each_step_is_exact(facts: Facts, spare: Kronor) {
 
   claim every item: Item { amount_of(due, item) == after_food(facts, item, spare) }
   claim due.total() == bill_within(facts, spare)
+
+  prove facts.food_money() == food_money(facts)
+  prove affordable.rent == after_means(facts, :rent, spare)
+  prove affordable.meals == after_means(facts, :meals, spare)
+  prove affordable.care == after_means(facts, :care, spare)
+  prove prorated.rent == after_days_away(facts, :rent, spare)
+  prove prorated.meals == after_days_away(facts, :meals, spare)
+  prove prorated.care == after_days_away(facts, :care, spare)
+  prove prorated.total() == bill_before_food(facts, spare)
+  prove due.total() == bill_within(facts, spare)
 }
 
 // Whatever a partner's income is, it never makes the resident pay more than a single person.
@@ -238,23 +274,45 @@ proof fn lower_means_never_cost_more(facts: Facts, lower: Kronor, higher: Kronor
 
 // Without this, a bill of zero would meet every limit.
 pub proof fn nothing_is_waived_needlessly(facts: Facts) {
-  require facts.period.days_away == 0
+  require is_at_home_all_month(facts)
   claim calculate(facts).amount_due == min(cost_with_ceiling(facts), spare_income(facts))
+
+  every_day_is_charged(facts)
 }
 
 pub proof fn care_is_reduced_first_and_rent_last(facts: Facts) {
-  require facts.period.days_away == 0
+  require is_at_home_all_month(facts)
 
   spec due = calculate(facts).due
   claim if due.meals < facts.rates.meals_price { due.care == 0 }
   claim if due.rent < facts.resident.rent { due.meals == 0 and due.care == 0 }
+
+  every_day_is_charged(facts)
+}
+
+proof fn every_day_is_charged(facts: Facts) {
+  require is_at_home_all_month(facts)
+  claim facts.count_days().rent == days_in_month(facts)
+  claim facts.count_days().meals_and_care == days_in_month(facts)
+  claim facts.food_money() == 0
+  claim calculate(facts).due == facts.prices()
+    .under_ceiling(facts.rates.care_ceiling)
+    .within_means(means.assess(facts).used.available())
+
+  prove facts.days_of_food() == 0
 }
 
 pub proof fn the_determiner_is_true(facts: Facts) {
   spec spare = spare_income(facts)
-  spec cost = if is_wholly_away(facts) { facts.resident.rent } else { cost_with_ceiling(facts) }
-  spec can_afford = spare >= cost and bill_within(facts, spare) == bill_before_food(facts, spare)
-  spec is_capped = not is_wholly_away(facts) and facts.rates.care_price > facts.rates.care_ceiling
+  spec can_afford = if is_only_rent_charged(facts) {
+    bill_within(facts, spare) == full_rent_for_its_days(facts)
+  } else {
+    spare >= cost_with_ceiling(facts)
+      and bill_within(facts, spare) == bill_before_food(facts, spare)
+  }
+
+  spec is_capped =
+    not is_only_rent_charged(facts) and facts.rates.care_price > facts.rates.care_ceiling
   claim match calculate(facts).determined_by {
     :price => can_afford and not is_capped
     :ceiling => can_afford and is_capped
@@ -262,43 +320,111 @@ pub proof fn the_determiner_is_true(facts: Facts) {
   }
 }
 
-// Only rent is due in a month wholly away, so a limit is named exactly when it lowered the rent.
-pub proof fn no_idle_limit_is_named_when_wholly_away(facts: Facts) {
-  require is_wholly_away(facts)
+// With no day of meals and care, a limit is named exactly when it lowered the rent for the days.
+pub proof fn no_idle_limit_is_named_for_rent_alone(facts: Facts) {
+  require is_only_rent_charged(facts)
 
   spec statement = calculate(facts)
   claim match statement.determined_by {
-    :price => statement.amount_due == facts.resident.rent
+    :price => statement.amount_due == full_rent_for_its_days(facts)
     :ceiling => false
-    :means => statement.amount_due < facts.resident.rent
+    :means => statement.amount_due < full_rent_for_its_days(facts)
   }
 }
 
-// This carries the rules about a month with no days away over to every other month.
-pub proof fn days_away_take_off_their_share(present: Facts, away: Facts) {
-  require present.period.days_away == 0, present.period.month == away.period.month
+// This carries the rules about a whole month at the home over to every other month.
+pub proof fn each_charge_is_its_days_share(present: Facts, away: Facts) {
+  require is_at_home_all_month(present), present.period.month == away.period.month
   require away == Facts { ..present, period: away.period }
 
-  spec days = days_in_month(away)
-  spec days_present = days - away.period.days_away
+  spec days = away.count_days()
   spec full = calculate(present).due
   spec due = calculate(away).due
-  spec meals = full.meals * days_present / days
-  spec care = full.care * days_present / days
-  claim due.rent <= full.rent and due.meals <= meals and due.care <= care
-  claim if days_present == 0 { due.meals == 0 and due.care == 0 }
+  spec rent = share_of(away, full.rent, days.rent)
+  spec meals = share_of(away, full.meals, days.meals_and_care)
+  spec care = share_of(away, full.care, days.meals_and_care)
+  claim due.rent <= rent and due.meals <= meals and due.care <= care
+  claim if days.meals_and_care == 0 { due.meals == 0 and due.care == 0 }
 
   // No more comes off than the food money calls for, so with none, each charge is just its share.
-  claim due.total() == min(full.rent + meals + care, max(spare_income(away) - food_money(away), 0))
-  claim if food_money(away) == 0 {
-    due.rent == full.rent and due.meals == meals and due.care == care
-  }
+  claim due.total() == min(rent + meals + care, max(spare_income(away) - food_money(away), 0))
+  claim if food_money(away) == 0 { due.rent == rent and due.meals == meals and due.care == care }
+
+  every_day_is_charged(present)
+  the_means_are_shown_truly(away)
+  prove means.assess(away) == means.assess(present)
+  prove away.food_money() == food_money(away)
+  spec prorated = full.for_days(days.rent, days.meals_and_care, away.period.days())
+  prove due
+    == prorated.within_means(max(means.assess(away).used.available() - away.food_money(), 0))
+  prove prorated.rent == rent and prorated.meals == meals and prorated.care == care
+}
+
+// The two parts may be billed for any days, so long as no day is charged in both.
+pub proof fn a_split_month_never_costs_more(whole: Facts, before: Facts, after: Facts) {
+  require is_at_home_all_month(whole)
+  require before == Facts { ..whole, period: before.period },
+    before.period.month == whole.period.month
+  require after == Facts { ..whole, period: after.period }, after.period.month == whole.period.month
+  require is_split_by_a_move(before.period, after.period)
+  claim calculate(before).amount_due + calculate(after).amount_due <= calculate(whole).amount_due
+
+  no_day_is_counted_twice(before, after)
+  each_charge_is_its_days_share(whole, before)
+  each_charge_is_its_days_share(whole, after)
+  spec full = calculate(whole).due
+  spec first = before.count_days()
+  spec second = after.count_days()
+  spec days = days_in_month(whole)
+  shares_fit_in_the_whole(full.rent, first.rent, second.rent, days)
+  shares_fit_in_the_whole(full.meals, first.meals_and_care, second.meals_and_care, days)
+  shares_fit_in_the_whole(full.care, first.meals_and_care, second.meals_and_care, days)
+}
+
+proof fn shares_fit_in_the_whole(amount: Int, first: Int, second: Int, days: Int) {
+  require amount >= 0, first >= 0, second >= 0, first + second <= days, 1 <= days <= 31
+  claim amount * first / days + amount * second / days <= amount
+}
+
+// The lists may differ in any way, so long as they give the same reason for each day.
+pub proof fn only_the_days_of_the_absences_matter(a: Facts, b: Facts) {
+  require is_same_stay(a, b), a.period.days_away == b.period.days_away
+  require have_the_same_days(a.period.absences, b.period.absences)
+
+  spec one = calculate(a)
+  spec other = calculate(b)
+  claim one.days() == other.days() and one.protected_for_food == other.protected_for_food
+  claim one.charges == other.charges and one.reductions == other.reductions
+  claim one.due == other.due and one.amount_due == other.amount_due
+  claim one.means == other.means and one.available_for_care == other.available_for_care
+  claim one.due_by_other_calculation == other.due_by_other_calculation
+  claim one.determined_by == other.determined_by
+
+  the_same_days_are_counted_alike(a, b)
+  prove a.food_money() == b.food_money()
+  prove means.assess(a) == means.assess(b)
 }
 
 pub proof fn more_days_away_never_cost_more(fewer: Facts, more: Facts) {
-  require fewer.period.days_away <= more.period.days_away, fewer.period.month == more.period.month
-  require more == Facts { ..fewer, period: more.period }
+  require is_same_stay(fewer, more), fewer.period.days_away <= more.period.days_away
+  require keeps_every_day_away(fewer.period.absences, more.period.absences)
   claim calculate(more).amount_due <= calculate(fewer).amount_due
+
+  // Both of the bill's limits fall as the days away rise.
+  more_days_away_are_never_charged_more(fewer, more)
+  spec spare = means.assess(fewer).used.available()
+  spec monthly = fewer.prices().under_ceiling(fewer.rates.care_ceiling).within_means(spare)
+  prove more.food_money() >= fewer.food_money()
+  prove monthly.for_days(
+    more.count_days().rent,
+    more.count_days().meals_and_care,
+    more.period.days(),
+  ).total()
+    <= monthly.for_days(
+      fewer.count_days().rent,
+      fewer.count_days().meals_and_care,
+      fewer.period.days(),
+    ).total()
 }
 
 // The food money covers the days away, and with a krona less it wouldn't.
@@ -306,7 +432,7 @@ pub proof fn the_food_money_is_exact(facts: Facts) {
   spec shown = calculate(facts).protected_for_food
   spec days = days_in_month(facts)
   claim shown == food_money(facts)
-  claim (shown - 1) * days < facts.rates.food_allowance * facts.period.days_away <= shown * days
+  claim (shown - 1) * days < facts.rates.food_allowance * facts.days_of_food() <= shown * days
 }
 
 // A reduction for food never appears without the food money that explains it.
@@ -350,7 +476,7 @@ pub proof fn the_means_take_off_what_cannot_be_paid(facts: Facts) {
 // Otherwise a charge and its reduction could both be overstated, and the lines would still add up.
 pub proof fn the_charges_are_the_prices(facts: Facts) {
   spec statement = calculate(facts)
-  claim statement.period == facts.period
+  claim statement.period == facts.period and statement.days() == facts.count_days()
   claim statement.charges == [
     Charge { item: :rent, amount: facts.resident.rent },
     Charge { item: :meals, amount: facts.rates.meals_price },
