@@ -47,11 +47,8 @@ pub fn count_away(
     invariant away == range_list(first, day).count(each => is_absent(absences, each))
     invariant waiting
       == range_list(first, day).count(each => is_waiting(absences, each, waiting_days))
-    invariant 0 <= waiting <= away <= day - first
-    invariant if absences.is_empty() { away == 0 }
 
     prove is_waiting(nearby, day, waiting_days) == is_waiting(absences, day, waiting_days)
-    prove if is_waiting(absences, day, waiting_days) { is_absent(absences, day) }
     if not is_away(nearby, day) { continue }
     away += 1
     if is_waiting_day(nearby, day, waiting_days) { waiting += 1 }

@@ -1,7 +1,7 @@
 // Which days are counted, proved for every input. Each term here goes through the month a day at a
 // time. They share only Stet's calendar with the code: a month's length and a date's day number.
 import time { Date }
-import ./absences { Absence, AwayFor, includes, is_absent, is_absent_for, is_waiting }
+import ./absences { Absence, is_absent, is_absent_for, is_waiting }
 import ./facts { Facts, Period }
 
 spec fn month_start(period: Period) -> Int { period.month.first_day().day_number() }
@@ -131,9 +131,6 @@ proof fn more_days_are_waived(fewer: Facts, more: Facts, start: Int, end: Int) {
     prove if is_waiting_day(more, end - 1) { is_day_away(more.period, end - 1) }
     prove if is_waiting_day(fewer, end - 1) { is_day_away(fewer.period, end - 1) }
     prove if is_day_away(fewer.period, end - 1) { is_day_away(more.period, end - 1) }
-    prove if is_day_away(fewer.period, end - 1) and is_waiting_day(more, end - 1) {
-      is_waiting_day(fewer, end - 1)
-    }
   }
 }
 
@@ -144,9 +141,6 @@ pub spec fn have_the_same_days(a: [Absence], b: [Absence]) -> Bool {
 pub proof fn reordering_keeps_the_days(a: [Absence], b: [Absence]) {
   require is_permutation(a, b)
   claim have_the_same_days(a, b)
-
-  prove every absence in a { b.has(absence) }
-  prove every absence in b { a.has(absence) }
 }
 
 // An absence is cut after any of its days. Doing so again gives any number of pieces.
@@ -160,10 +154,6 @@ pub proof fn cutting_keeps_the_days(
   require first.from == whole.from, second.to == whole.to
   require first.to is some(cut) and second.from.day_number() == cut.day_number() + 1
   claim have_the_same_days(others + [whole], others + [first, second])
-
-  prove every day: Int {
-    includes(whole, day) == (includes(first, day) or includes(second, day))
-  }
 }
 
 pub proof fn the_same_days_are_counted_alike(a: Facts, b: Facts) {
@@ -189,8 +179,6 @@ pub proof fn no_day_is_counted_twice(before: Facts, after: Facts) {
   claim before.count_days().rent + after.count_days().rent <= before.period.days()
   claim before.count_days().meals_and_care + after.count_days().meals_and_care
     <= before.period.days()
-
-  prove before.period.days_living_there() + after.period.days_living_there() <= before.period.days()
 }
 
 spec fn end_of(period: Period, last: Date?) -> Int {

@@ -238,15 +238,12 @@ proof fn each_step_is_exact(facts: Facts, spare: Kronor) {
   claim every item: Item { amount_of(due, item) == after_food(facts, item, spare) }
   claim due.total() == bill_within(facts, spare)
 
-  prove facts.food_money() == food_money(facts)
   prove affordable.rent == after_means(facts, :rent, spare)
   prove affordable.meals == after_means(facts, :meals, spare)
   prove affordable.care == after_means(facts, :care, spare)
   prove prorated.rent == after_days_away(facts, :rent, spare)
   prove prorated.meals == after_days_away(facts, :meals, spare)
   prove prorated.care == after_days_away(facts, :care, spare)
-  prove prorated.total() == bill_before_food(facts, spare)
-  prove due.total() == bill_within(facts, spare)
 }
 
 // Whatever a partner's income is, it never makes the resident pay more than a single person.
@@ -298,8 +295,6 @@ proof fn every_day_is_charged(facts: Facts) {
   claim calculate(facts).due == facts.prices()
     .under_ceiling(facts.rates.care_ceiling)
     .within_means(means.assess(facts).used.available())
-
-  prove facts.days_of_food() == 0
 }
 
 pub proof fn the_determiner_is_true(facts: Facts) {
@@ -352,7 +347,6 @@ pub proof fn each_charge_is_its_days_share(present: Facts, away: Facts) {
 
   every_day_is_charged(present)
   the_means_are_shown_truly(away)
-  prove means.assess(away) == means.assess(present)
   prove away.food_money() == food_money(away)
   spec prorated = full.for_days(days.rent, days.meals_and_care, away.period.days())
   prove due
