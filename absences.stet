@@ -83,7 +83,7 @@ fn is_waiting_day(absences: [Absence], day: DayNumber, waiting_days: WaitingDays
     and any earlier in day - waiting_days..day { not is_away(absences, earlier) }
 }
 
-pub spec fn includes(absence: Absence, day: Int) -> Bool {
+spec fn includes(absence: Absence, day: Int) -> Bool {
   absence.from.day_number() <= day and (absence.to is not some(last) or day <= last.day_number())
 }
 

@@ -83,6 +83,19 @@ pub proof fn the_days_are_counted_exactly(facts: Facts) {
   )
 }
 
+// `is_waiting` looks back from a day, as the code does. This says the same from the run's `start`.
+pub proof fn waiting_is_counted_from_the_start_of_the_run(
+  absences: [Absence],
+  start: Int,
+  day: Int,
+  waiting_days: Int,
+) {
+  require start <= day, not is_absent(absences, start - 1)
+  require every each in start..day + 1 { is_absent(absences, each) }
+  claim is_waiting(absences, day, waiting_days)
+    == (is_absent_for(absences, day, :other) and day - start < waiting_days)
+}
+
 // The two differ only in `days_away` and `absences`.
 pub spec fn is_same_stay(a: Facts, b: Facts) -> Bool {
   b == Facts { ..a, period: b.period }
@@ -130,7 +143,8 @@ proof fn more_days_are_waived(fewer: Facts, more: Facts, start: Int, end: Int) {
     more_days_are_waived(fewer, more, start, end - 1)
     prove if is_waiting_day(more, end - 1) { is_day_away(more.period, end - 1) }
     prove if is_waiting_day(fewer, end - 1) { is_day_away(fewer.period, end - 1) }
-    prove if is_day_away(fewer.period, end - 1) { is_day_away(more.period, end - 1) }
+    prove if is_absent(fewer.period.absences, end - 1) { is_absent(more.period.absences, end - 1) }
+    prove lives_there(fewer.period, end - 1) == lives_there(more.period, end - 1)
   }
 }
 
@@ -181,6 +195,7 @@ pub proof fn no_day_is_counted_twice(before: Facts, after: Facts) {
     <= before.period.days()
 }
 
+// The rest is for `the_days_are_counted_exactly`, as the code counts by subtracting dates.
 spec fn end_of(period: Period, last: Date?) -> Int {
   if last is some(date) {
     min(date.day_number() + 1, next_month_start(period))
