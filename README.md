@@ -7,9 +7,10 @@ rent, meals and care in one month, and says why. It:
    Spouses get the better of two calculations: the resident's own income, or half of their joint one
 2. lowers the price of care to the ceiling
 3. reduces care, then meals, then rent, until the rest of the income covers the bill
-4. takes the days away off meals and care
-5. reduces care, then meals, then rent again, if the resident would be short of money for food on
-   those days.
+4. lowers each charge to its days' share, in a month of moving in, moving out or dying
+5. takes the days away off meals and care, apart from any waiting days
+6. reduces care, then meals, then rent again, if the resident would be short of money for food on
+   the days away, or before or after living at the home.
 
 Municipalities differ in the details, so their decision may differ from this statement.
 [NOTES.md](NOTES.md) lists the choices made here.
@@ -77,11 +78,80 @@ Your means determined the fee: it was reduced to what you can pay.
 With your own income counted, the amount due would be 12 995 kr.
 ```
 
-Amounts are whole kronor a month, from 0 and of up to 15 digits. An unknown name is refused.
+### A last month
+
+This resident was away for five days, later went to hospital, and died there on 20 April. The room
+was cleared a week after that.
+
+```json
+{
+  "period": {
+    "month": "2027-04",
+    "died": "2027-04-20",
+    "room_cleared": "2027-04-27",
+    "absences": [
+      {"from": "2027-04-02", "to": "2027-04-06", "reason": "other"},
+      {"from": "2027-04-14", "reason": "hospital"}
+    ]
+  },
+  "resident": {"income": 25000, "rent": 6800},
+  "rates": {
+    "meals_price": 4200,
+    "care_price": 3100,
+    "care_ceiling": 2660,
+    "personal_allowance": 4900,
+    "partner_allowance": 7300,
+    "food_allowance": 2400,
+    "waiting_days": 3
+  }
+}
+```
+
+```text
+Care home fee for April 2027, with 12 of 30 days away
+
+Charges
+  Rent                          6 800 kr
+  Meals                         4 200 kr
+  Care                          3 100 kr
+Reductions
+  Care, above the ceiling        -440 kr
+  Care, part of the month        -887 kr
+  Meals, part of the month     -1 400 kr
+  Rent, part of the month        -680 kr
+  Care, days away                -798 kr
+  Meals, days away             -1 260 kr
+Amount due                      8 635 kr
+
+Your means
+  Your income                  25 000 kr
+  Personal allowance           -4 900 kr
+Left for rent, meals and care  20 100 kr
+  Rent                         -6 800 kr
+  Meals                        -4 200 kr
+Left for care                   9 100 kr
+
+Days charged: 27 for rent, 11 for meals and care.
+Waiting days among them: 3.
+A further 960 kr is protected for food on the days away.
+The ceiling determined the fee: the price of care is above it.
+```
+
+With `--json`, `days` gives those counts as `rent`, `meals_and_care`, `away` and `waiting`, and a
+reduction for part of the month has the reason `part_month`.
+
+### What to enter
+
+Amounts are whole kronor a month, from 0 and of up to 15 digits. Dates are like `2027-04-21`, are
+inclusive, and may lie outside the month. An unknown name is refused.
 
 | Name | What to enter |
 |-|-|
-| `days_away` | Whole days away from the care home in that month. Optional |
+| `moved_in` | The first day living at the care home. Optional |
+| `moved_out` or `died` | The last day living there. Optional |
+| `room_cleared` | The last day of rent. Optional, and otherwise the last day living there |
+| `absences` | A list, in any order, of whole days away: `from`, `to`, and a `reason` of `"hospital"` or `"other"`. Leave out `to` if one hasn't ended. Give the real start, even in an earlier month, and any earlier absence that it follows without a break. Optional |
+| `days_away` | In place of `absences`, the number of whole days away in that month. These have no waiting days. Optional |
 | `income` | Income after tax, including any housing supplement |
 | `former_home_cost` | What the resident still pays for a former home, unless it's the partner's `housing_cost`. Optional |
 | `extra_costs` | Lasting costs that the municipality accepts, for the resident or inside `at_home`. Optional |
@@ -90,6 +160,15 @@ Amounts are whole kronor a month, from 0 and of up to 15 digits. An unknown name
 | `personal_allowance` | What the resident keeps after rent, meals and care: the minimum amount (*minimibelopp*), less the part for food and anything else that the home provides |
 | `partner_allowance` | What a partner at home keeps after housing: the minimum amount for someone living alone |
 | `food_allowance` | The part of the minimum amount that's for food, which you left out of `personal_allowance`. Enter it for a whole month, however many days are away. Optional, but without it nothing is protected for food |
+| `waiting_days` | How many of the first days of an absence are still charged for, except in hospital, from 0 to 365. Optional, and otherwise 0 |
+
+These are refused too, with the name of a field at fault:
+
+- both `moved_out` and `died`, or either before `moved_in`
+- `room_cleared` without a last day living there, or before it
+- a month with no day of rent
+- an absence that ends before it starts, or two that share a day
+- `days_away` above the days living there in that month, or above zero along with an absence.
 
 ## The library
 
@@ -121,10 +200,13 @@ fn main() {
 
 This prints `13000 kr, of which 2000 kr is for care`.
 
+A period's absences have the type `Absence`, from absences.stet. `statement.days()` gives the days
+that were counted.
+
 ## What's proved
 
 These hold for the `Statement` that `fee.calculate` returns, whatever the facts. Most are stated in
-guarantees.stet.
+guarantees.stet and day_guarantees.stet.
 
 - The care fee is never negative, and never above its price, the ceiling, or the income that's left
   after the protected amounts, rent and meals.
@@ -133,24 +215,32 @@ guarantees.stet.
 - The statement gives exactly what a partner at home needs from the resident, on top of their own
   income. If anything is due, the resident can pay both and still keep the protected amounts and
   the food money.
-- With no days away, the amount due is exactly the cost under the ceiling, or what's left after the
-  protected amounts if that's less. Care is reduced first, and rent last.
+- For a whole month at the home, the amount due is exactly the cost under the ceiling, or what's
+  left after the protected amounts if that's less. Care is reduced first, and rent last.
 - Spouses pay by the cheaper calculation, and having a partner never raises the bill. The statement
   names the calculation that was used, and gives exactly what the other one would cost.
-- Days away take exactly their share off meals and care, rounded in the resident's favor, and
-  nothing off rent. More days away never cost more, with or without a food allowance.
-- The food money is exactly the days' share of the food allowance, rounded up. The bill is reduced
+- The days of rent, of meals and care, away and waiting, and those that get food money, are exactly
+  what going through the month a day at a time gives, by the rules in NOTES.md.
+- Before any reduction for food, each charge is exactly its days' share of the full month's, rounded
+  in the resident's favor.
+- One more day away never costs more, on any date and for either reason. Nor does a higher
+  `days_away`.
+- A month that's split in two by a move, with no day charged twice, never costs more than the whole
+  month at the home, for the same incomes, rent and rates.
+- Cutting an absence into touching pieces, or reordering the list, changes no amount.
+- The food money is exactly its days' share of the food allowance, rounded up. The bill is reduced
   for it only as far as it takes to leave that money, with care first and rent last. With no food
-  allowance, or no days away, nothing is reduced for food.
+  allowance, or no such days, nothing is reduced for food.
 - The listed charges less the listed reductions equal the amount due. Each of rent, meals and care
   also adds up by itself.
 - The listed charges are the prices that were entered. Each listed reduction is exactly what its
   reason took off that charge, is above zero, and appears once, in the order that it was made.
 - The period and each protected amount are given as they were entered. The counted incomes, what a
   partner at home lacks, and what's left for the bill and for care are exact.
-- In a month wholly away, the price is named if the whole rent is due, and otherwise the means. In
-  any other, the means are named if anything was reduced for them or for food. Otherwise the ceiling
-  is named if the price of care is above it, and otherwise the price.
+- If no day of meals and care is charged, the price is named if rent is due at its days' share of
+  the full price, and otherwise the means. In any other month, the means are named if anything was
+  reduced for them or for food. Otherwise the ceiling is named if the price of care is above it, and
+  otherwise the price.
 
 These hold for the command, and are stated in src/care-fee/main.stet.
 
@@ -161,28 +251,32 @@ These hold for the command, and are stated in src/care-fee/main.stet.
   JSON with `--json` and otherwise in words.
 
 The proofs say that the code follows the rules in NOTES.md, and not that a municipality does.
-Nothing has been compared with real decisions. The length of a month comes from Stet's own library.
+Nothing has been compared with real decisions. The length of a month and the order of the days come
+from Stet's own library.
 
 ## What's only tested
 
 The proofs leave out how text becomes `Facts`, and how a `Statement` becomes text.
 
 - **Reading the facts.** Tests cover the choice of file, that each name fills its own field, which
-  names may be left out, long and damaged input, and that misspelled names and amounts out of range
-  are refused.
+  names may be left out, long and damaged input, and that misspelled names, amounts out of range
+  and each kind of clashing dates are refused. Finding absences that share a day is compared with a
+  plain version.
 - **The printed words.** For generated facts and for ordinary households, every name and amount on
   the page is compared with a plain version, and every sum is redone. A couple who follow the page
-  both have to be left with enough, food money included. In a month wholly away, the sentence on
+  both have to be left with enough, food money included. If only rent is charged, the sentence on
   what determined the fee has to agree with the amount due.
 - **The JSON.** One whole statement is compared with one that was worked out by hand, and generated
-  statements have to read back the same. One without `protected_for_food` is read as having 0.
+  statements have to read back the same. One without `protected_for_food` is read as having 0, and
+  one without `days` gets them from its period.
 - **The messages.** Tests check the words of the usual errors. A script also runs the built command
-  with the largest amounts, a closed pipe and, where the system has /dev/full, a full disk.
+  with the largest amounts, 100 000 absences, a closed pipe and, where the system has /dev/full, a
+  full disk.
 - **Using the library.** A script adds it to a new project, and runs the example above there.
 
 ## What's checked at run time
 
-The ranges of the amounts and of the days away are checked as the facts are made. `facts.from_json`
-fails on a value that's out of range, and code that builds `Facts` with one panics.
+The ranges of the amounts and of the days, and that the dates fit together, are checked as the facts
+are made. `facts.from_json` fails on facts that break those rules, and code that builds them panics.
 
 A `Statement` that's read back from JSON is checked to add up, but not to follow the other rules.

@@ -244,6 +244,16 @@ test "the README's example" with scenarios {
   })
 }
 
+const last_month_facts: [u8] = embed "../../examples/last-month.json"
+const last_month_statement: [u8] = embed "../../examples/last-month.txt"
+
+test "the README's last month" with scenarios {
+  scenarios.run(main, autostart: false, () => {
+    scenarios.write_file("last-month.json", last_month_facts)
+    expect run_command("last-month.json").stdout.bytes == last_month_statement
+  })
+}
+
 test "a slip of one byte can change nothing but a number" (position: u16, byte: u8) {
   at = Int(position) % example_facts.size
   var damaged: List<u8> = copy example_facts
@@ -260,4 +270,6 @@ const readme: [u8] = embed "../../README.md"
 test "the README shows the example as it is" {
   expect readme.contains(example_facts)
   expect readme.contains(example_statement)
+  expect readme.contains(last_month_facts)
+  expect readme.contains(last_month_statement)
 }
