@@ -1,11 +1,12 @@
 # Notes
 
 ## Open questions about the spec
-1. If an absence began before I moved in, do its days before the move use up waiting days? The ticket
-   counts from the run's start, so here they do. That's also the reading that costs me least.
-2. The page says that the food money is "for food on the days away", and lists "food while away",
-   even when it's for the days before or after my stay. The ticket gives no other words, so they
-   stand. Should such a month have its own?
+1. Should the invoice fee be due even if I can't afford it? The ticket adds it to every bill, but
+   that would break rules 2 and 3 for anyone whose bill already takes all that they can spare. Those
+   rules stand, so the fee is reduced as far as they need. If the municipality charges it anyway,
+   the statement is up to that fee below the invoice.
+2. Should a month of moving in or out bear the whole invoice fee? Two whole fees for a month that's
+   split by a move would break rule 9. That rule stands, so such a month bears its days' share.
 
 ## Rules that must always hold
 1. My care fee is never above the ceiling, or above what's left of my income after the protected
@@ -24,16 +25,18 @@
 9. With no days away, a month that's split in two by a move, with no day charged twice, never costs
    more than the whole month.
 10. Cutting an absence into touching pieces, or reordering the list, changes no amount.
+11. Without an invoice fee, every amount is as it was before there could be one.
+12. The invoice fee never changes what I pay for rent, meals or care.
 
 ## Other rules
-- Care is reduced first, then meals, then rent, each as far as zero.
+- The invoice fee is reduced first, then care, then meals, then rent, each as far as zero.
 - Only spouses may use half of the joint income. A cohabitant at home is protected as a spouse is.
 - Two spouses who are both in care each get the calculation that's better for them alone.
 - Rent runs from `moved_in` through `room_cleared`, or else through the last day living there.
 - An absence's days count as away only within the month, while the resident lives there.
 - Absences that touch form one run, whatever their reasons. An `other` day away among a run's first
-  `waiting_days` days is a waiting day, counted from the run's start, even in an earlier month.
-  Hospital days and a plain `days_away` have no waiting.
+  `waiting_days` days is a waiting day, counted from the run's start, even in an earlier month or
+  before moving in. Hospital days and a plain `days_away` have no waiting.
 - The ceiling and the means are applied to a full month. "Part of the month" then lowers rent to its
   days' share, and meals and care to the share that the resident lives there. Next, "days away"
   lowers meals and care to their charged days' share. Every share is of the calendar month, is taken
@@ -42,8 +45,18 @@
   after `moved_out`. Days after a death get none. It's the food allowance times those days, divided
   by the days in the month, and rounded up to a whole krona.
 - With the days away taken off, the bill may be no more than what's left for rent, meals and care
-  less the food money, or zero if that's negative. Any excess comes off care, then meals, then rent,
-  and is listed last. A resident who already gets enough back for the days away gets nothing more.
+  less the food money, or zero if that's negative. Any excess comes off the charges in the order
+  above, and is listed last. A resident who already gets enough back for the days away gets nothing
+  more.
+- If any of the month's days is before `moved_in` or after `moved_out`, the page says "the days
+  spent elsewhere" and "food elsewhere". Otherwise it says "the days away" and "food while away".
+- The invoice fee is the last charge. The ceiling, days away and a death don't lower it, and it has
+  no part in "Your means" or `available_for_care`. A fee of 0 is left out of the page and the JSON.
+- The invoice fee is paid from what the month's rent, meals and care leave of the means. What
+  doesn't fit is listed as beyond the means, and what would take the food money is listed for food.
+- A move leaves days that another statement may charge: those before `moved_in`, and after
+  `moved_out` those with no rent. In a month with such days, the invoice fee is limited to what a
+  full month's charges leave of the means, and is then lowered to the other days' share.
 - The statement gives the food money even if nothing was reduced for it, though the page leaves out
   a zero. "Your means" and `available_for_care` describe a full month at the home, without it.
 - The days and the food money have no part in choosing the spouses' calculation, but the amount
@@ -56,7 +69,9 @@
 - Nothing is set aside for a partner in a care home, who gets a statement of their own.
 - If no day of meals and care is charged, the price determines the fee if rent is due at its days'
   share of the full price, and otherwise the means do. What the ceiling and the means took off meals
-  and care is still listed.
+  and care is still listed. The means are also named if they leave only a part of the invoice fee's
+  share to pay. If they leave none of it, the bill is just the rent, so rule 8 applies.
+- The page says "only the rent and the invoice fee are due" only if some of that fee is due.
 - In any other month, the means determine the fee if any charge was reduced for them or for food.
   Otherwise the ceiling does, if the price of care is above it, and otherwise the price.
 - The heading counts all days away, waiting days included. The page gives the days charged only if
