@@ -101,15 +101,13 @@ pub fn Facts.prices(self) -> Charges {
   Charges { rent: @resident.rent, meals: @rates.meals_price, care: @rates.care_price }
 }
 
-// The days away, and those before or after living at the home. `died` is left out, since the days
-// after a death get no food money.
+// The days away, and those spent elsewhere. The days after a death get no food money.
 pub fn Facts.days_of_food(self) -> Int {
   claim never panics
   claim terminates
   claim 0 <= result <= @period.days()
 
-  elsewhere = @period.days() - days_within(@period.month, @period.moved_in, @period.moved_out)
-  @count_days().away + elsewhere
+  @count_days().away + @period.days_elsewhere()
 }
 
 // What the resident needs for food on those days, rounded up in their favor.
@@ -127,6 +125,9 @@ pub fn Period.days_of_rent(self) -> Int {
 pub fn Period.days_living_there(self) -> Int {
   days_within(@month, @moved_in, @moved_out else @died)
 }
+
+// The month's days before moving in or after moving out.
+pub fn Period.days_elsewhere(self) -> Int { @days() - days_within(@month, @moved_in, @moved_out) }
 
 pub fn Period.count_days(self, waiting_days: WaitingDays) -> Days {
   claim never panics

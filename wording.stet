@@ -26,7 +26,8 @@ pub fn render(statement: Statement) -> Text {
 
   food_money = statement.protected_for_food
   if food_money > 0 {
-    text.add("A further {kronor(food_money)} is protected for food on the days away.\n")
+    spent = if has_days_elsewhere(statement.period) { "spent elsewhere" } else { "away" }
+    text.add("A further {kronor(food_money)} is protected for food on the days {spent}.\n")
   }
 
   text.add("{explanation(statement)}\n")
@@ -45,13 +46,16 @@ fn heading(period: Period, days_away: Int) -> Text {
 
 fn is_part_month(period: Period) -> Bool { period.days_living_there() < period.days() }
 
+fn has_days_elsewhere(period: Period) -> Bool { period.days_elsewhere() > 0 }
+
 fn bill_rows(statement: Statement) -> List<Row> {
   var rows: List<Row> = [["Charges"]]
   for line in statement.charges { rows.push(addition(item_name(line.item), line.amount)) }
 
   if not statement.reductions.is_empty() { rows.push(["Reductions"]) }
   for line in statement.reductions {
-    rows.push(deduction("{item_name(line.item)}, {reason_words(line.reason)}", line.amount))
+    reason = reason_words(line.reason, has_days_elsewhere(statement.period))
+    rows.push(deduction("{item_name(line.item)}, {reason}", line.amount))
   }
 
   rows.push(["Amount due", kronor(statement.amount_due)])
@@ -126,12 +130,13 @@ table item_name(item: Item) -> Str {
   :care  => "Care"
 }
 
-table reason_words(reason: Reason) -> Str {
-  :ceiling    => "above the ceiling"
-  :means      => "beyond your means"
-  :part_month => "part of the month"
-  :days_away  => "days away"
-  :food       => "food while away"
+table reason_words(reason: Reason, is_elsewhere: Bool) -> Str {
+  :ceiling    | _     => "above the ceiling"
+  :means      | _     => "beyond your means"
+  :part_month | _     => "part of the month"
+  :days_away  | _     => "days away"
+  :food       | true  => "food elsewhere"
+  :food       | false => "food while away"
 }
 
 table income_label(calculation: Calculation) -> Str {

@@ -1,7 +1,7 @@
 import time { Date }
 import ./absences { Absence, AwayFor }
 import ./charges { Kronor }
-import ./facts { Facts, Home, Partner, Rates, Relation, Residence, Resident }
+import ./facts { Days, Facts, Home, Partner, Rates, Relation, Residence, Resident }
 
 const month = time.YearMonth { year: 2027, month: 1 }
 
@@ -143,8 +143,8 @@ fn on(day: Int, of_month: Int = 4) -> Date {
   Date.of(2027, of_month, day) else panic("it's a date")
 }
 
-fn text_during(period: Period) -> Text {
-  facts = with_food(25_000, days_away: 0, food_allowance: 2400)
+fn text_during(period: Period, income: Kronor = 25_000) -> Text {
+  facts = with_food(income, days_away: 0, food_allowance: 2400)
   text_for(Facts { ..facts, period, rates: Rates { ..facts.rates, waiting_days: 3 } })
 }
 
@@ -172,7 +172,7 @@ test "the page for a part month lists each share, and gives the days charged" {
     Left for care                   9 100 kr
 
     Days charged: 10 for rent, 10 for meals and care.
-    A further 1 600 kr is protected for food on the days away.
+    A further 1 600 kr is protected for food on the days spent elsewhere.
     The ceiling determined the fee: the price of care is above it.
 
     """
@@ -193,6 +193,43 @@ test "dates that cover the whole month change nothing on the page" {
 test "the days charged are given even if the rent is for the whole month" {
   expect text_during(Period { month: on(1).year_month(), died: on(29), room_cleared: on(30) })
     .contains("\n\nDays charged: 30 for rent, 29 for meals and care.\n")
+}
+
+test "after moving out, the food money and its reductions are for the days spent elsewhere" {
+  period = Period { month: on(1).year_month(), moved_out: on(10), room_cleared: on(30) }
+  text = text_during(period, income: 12_700)
+  expect printed_total(text, "  Meals, food elsewhere") == -333
+  expect printed_total(text, "  Rent, food elsewhere") == -600
+  expect printed_total(text, "Amount due") == 6200
+  expect text.contains("A further 1 600 kr is protected for food on the days spent elsewhere.\n")
+}
+
+test "the days after a death aren't spent elsewhere" {
+  absences: List<Absence> = [Absence { from: on(14), reason: :hospital }]
+  text = text_during(Period { month: on(1).year_month(), died: on(20), absences })
+  expect printed_total(text, "Amount due") == 7505
+  expect text.contains("A further 560 kr is protected for food on the days away.\n")
+}
+
+test "a month with days both away and before moving in speaks of the days spent elsewhere" {
+  absences: List<Absence> = [Absence { from: on(19), to: on(24), reason: :other }]
+  period = Period { month: on(1).year_month(), moved_in: on(21), absences }
+  expect period.count_days(waiting_days: 3)
+    == Days { rent: 10, meals_and_care: 7, away: 4, waiting: 1 }
+
+  text = text_during(period)
+  expect printed_total(text, "Amount due") == 3866
+  expect text.contains("A further 1 920 kr is protected for food on the days spent elsewhere.\n")
+}
+
+test "it takes one of the month's own days elsewhere to change the words" {
+  (moved_in, moved_out, is_elsewhere) =
+    each((on(1), on(30), false), (on(2), on(30), true), (on(1), on(29), true))
+
+  period = Period { month: on(1).year_month(), days_away: 5, moved_in, moved_out }
+  text = text_during(period, income: 11_700)
+  expect text.contains("Rent, food elsewhere") == is_elsewhere
+  expect text.contains("Rent, food while away") == not is_elsewhere
 }
 
 fn text_with(absence: Absence) -> Text {
@@ -352,6 +389,11 @@ fn expected_heading(period: Period, days_away: Int) -> Text {
   line
 }
 
+fn lives_elsewhere_some_day(period: Period) -> Bool {
+  (first, last) = (period.month.first_day(), period.month.last_day())
+  first < (period.moved_in else first) or last > (period.moved_out else last)
+}
+
 fn expected_bill(facts: Facts, statement: Statement) -> List<Text> {
   var lines: List<Text> = [
     "Charges",
@@ -373,6 +415,7 @@ fn expected_bill(facts: Facts, statement: Statement) -> List<Text> {
       :means => "beyond your means"
       :part_month => "part of the month"
       :days_away => "days away"
+      :food if lives_elsewhere_some_day(facts.period) => "food elsewhere"
       :food => "food while away"
     }
 
@@ -436,9 +479,13 @@ fn expected_ending(statement: Statement) -> List<Text> {
 
   if days.waiting > 0 { lines.push("Waiting days among them: {days.waiting}.") }
   if statement.protected_for_food > 0 {
-    lines.push(
-      "A further {plus(statement.protected_for_food)} is protected for food on the days away."
-    )
+    ending = if lives_elsewhere_some_day(statement.period) {
+      "for food on the days spent elsewhere"
+    } else {
+      "for food on the days away"
+    }
+
+    lines.push("A further {plus(statement.protected_for_food)} is protected {ending}.")
   }
 
   lines.push(match statement.determined_by {
