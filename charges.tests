@@ -23,3 +23,11 @@ test "days away take their share off meals and care, rounded in the resident's f
 test "rent has days of its own, and is rounded down too" {
   expect prices.for_days(20, 10, 30) == Charges { rent: 4666, meals: 1333, care: 1000 }
 }
+
+test "the invoice fee is reduced before anything else, and not by the ceiling or the days" {
+  on_paper = Charges { ..prices, invoice_fee: 45 }
+  expect on_paper.within_means(14_045) == on_paper
+  expect on_paper.within_means(14_044) == Charges { ..prices, invoice_fee: 44 }
+  expect on_paper.within_means(13_999) == Charges { ..prices, care: 2999, invoice_fee: 0 }
+  expect on_paper.under_ceiling(0).for_days(1, 0, 30).invoice_fee == 45
+}

@@ -66,6 +66,7 @@ pub data Rates {
   partner_allowance: Kronor,      // What a partner at home keeps after paying for housing.
   food_allowance: Kronor = 0,     // The part of the minimum amount that's for food.
   waiting_days: WaitingDays = 0,  // The first days of an absence, which are still charged for.
+  invoice_fee: Kronor = 0,        // For getting the bill on paper.
 }
 
 // How many of the month's days are charged for, and how many were spent away.
@@ -98,7 +99,12 @@ fn is_misshapen_residence(e: json.Error) -> Bool {
 pub fn Facts.count_days(self) -> Days { @period.count_days(@rates.waiting_days) }
 
 pub fn Facts.prices(self) -> Charges {
-  Charges { rent: @resident.rent, meals: @rates.meals_price, care: @rates.care_price }
+  Charges {
+    rent: @resident.rent,
+    meals: @rates.meals_price,
+    care: @rates.care_price,
+    invoice_fee: if @rates.invoice_fee > 0 { @rates.invoice_fee } else { none },
+  }
 }
 
 // The days away, and those spent elsewhere. The days after a death get no food money.
@@ -128,6 +134,11 @@ pub fn Period.days_living_there(self) -> Int {
 
 // The month's days before moving in or after moving out.
 pub fn Period.days_elsewhere(self) -> Int { @days() - days_within(@month, @moved_in, @moved_out) }
+
+// All of the month's days, less those that a move leaves for another statement to charge.
+pub fn Period.days_of_invoice_fee(self) -> Int {
+  if @moved_out is none { days_within(@month, @moved_in, none) } else { @days_of_rent() }
+}
 
 pub fn Period.count_days(self, waiting_days: WaitingDays) -> Days {
   claim never panics

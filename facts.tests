@@ -8,8 +8,8 @@ const complete = """
       "relation": "married", "income": 5
     },
     "rates": \{
-      "meals_price": 8, "care_price": 9, "care_ceiling": 10,
-      "personal_allowance": 11, "partner_allowance": 12, "food_allowance": 13, "waiting_days": 14
+      "meals_price": 8, "care_price": 9, "care_ceiling": 10, "waiting_days": 14,
+      "personal_allowance": 11, "partner_allowance": 12, "food_allowance": 13, "invoice_fee": 15
     }
   }
   """
@@ -43,6 +43,7 @@ test "each name is read into its own field" {
       partner_allowance: 12,
       food_allowance: 13,
       waiting_days: 14,
+      invoice_fee: 15,
     },
   }
 
@@ -58,6 +59,7 @@ test "an optional number that's left out is zero" {
     ("extra_costs", 7),
     ("food_allowance", 13),
     ("waiting_days", 14),
+    ("invoice_fee", 15),
   )
 
   entry = ", \"{name}\": {value}"
@@ -99,6 +101,7 @@ test "no amount may be negative, or have more than 15 digits" {
     ("rates", "personal_allowance", 11),
     ("rates", "partner_allowance", 12),
     ("rates", "food_allowance", 13),
+    ("rates", "invoice_fee", 15),
   )
 
   wrong = each(-1, 1_000_000_000_000_000)

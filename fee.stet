@@ -6,13 +6,14 @@ import ./charges { Charges, Kronor }
 import ./facts { Days, Facts, Period }
 import ./means { Assessment, Means }
 
-pub type Item = rent | meals | care
+pub type Item = rent | meals | care | invoice_fee
 pub type Reason = ceiling | means | part_month | days_away | food
 pub data Charge { item: Item, amount: Kronor }
 pub data Reduction { item: Item, reason: Reason, amount: Kronor }
 
 // The last limit that lowered the fee, or the price if none did. A reduction for food counts as the
-// means. If no day of meals and care is charged, only the rent counts.
+// means. If no day of meals and care is charged, only the rent counts, and any invoice fee that's
+// due.
 pub type Determiner = price | ceiling | means
 
 pub type Statement {
@@ -29,7 +30,7 @@ pub type Statement {
   counted_days: Days? = none,                   // They leave this out too, so read it with `days`.
 }
   claim @charges.sum(line => line.amount) - @reductions.sum(line => line.amount) == @amount_due
-  claim @amount_due == @due.rent + @due.meals + @due.care
+  claim @amount_due == @due.rent + @due.meals + @due.care + (@due.invoice_fee else 0)
 
 pub Statement is Equal
 pub Statement is Json { counted_days as "days" }
@@ -57,11 +58,7 @@ pub fn calculate(facts: Facts) -> Statement {
 
   Statement {
     period: facts.period,
-    charges: [
-      Charge { item: :rent, amount: prices.rent },
-      Charge { item: :meals, amount: prices.meals },
-      Charge { item: :care, amount: prices.care },
-    ],
+    charges: all_charges(prices),
     reductions: all_reductions(steps),
     due,
     amount_due: due.total(),
@@ -83,8 +80,9 @@ fn reduce(facts: Facts, assessed: Means) -> Steps {
   // Both are shares of the full month, so that nothing is rounded twice.
   period = facts.period
   days = facts.count_days()
-  for_stay = affordable.for_days(days.rent, period.days_living_there(), period.days())
-  prorated = affordable.for_days(days.rent, days.meals_and_care, period.days())
+  invoiced = affordable.with_invoice_share(period.days_of_invoice_fee(), period.days())
+  for_stay = invoiced.for_days(days.rent, period.days_living_there(), period.days())
+  prorated = invoiced.for_days(days.rent, days.meals_and_care, period.days())
 
   // What those days gave back counts towards the food money.
   due = prorated.within_means(max(assessed.available() - facts.food_money(), 0))
@@ -95,8 +93,13 @@ fn determiner(facts: Facts, steps: Steps) -> Determiner {
   Steps { prices, capped, affordable, prorated, due, .. } = steps
   days = facts.count_days()
   if days.meals_and_care == 0 {
-    at_full_price = prices.for_days(days.rent, 0, facts.period.days())
-    return if due.rent == at_full_price.rent { :price } else { :means }
+    period = facts.period
+    at_full_price = prices.with_invoice_share(period.days_of_invoice_fee(), period.days())
+      .for_days(days.rent, 0, period.days())
+
+    // With none of the invoice fee due, the bill is just the rent, which alone decides.
+    is_fee_cut = 0 < due.for_invoice() < at_full_price.for_invoice()
+    return if due.rent == at_full_price.rent and not is_fee_cut { :price } else { :means }
   }
 
   if affordable != capped or due != prorated {
@@ -108,6 +111,17 @@ fn determiner(facts: Facts, steps: Steps) -> Determiner {
   }
 }
 
+fn all_charges(prices: Charges) -> List<Charge> {
+  var lines: List<Charge> = [
+    Charge { item: :rent, amount: prices.rent },
+    Charge { item: :meals, amount: prices.meals },
+    Charge { item: :care, amount: prices.care },
+  ]
+
+  if prices.invoice_fee is some(amount) { lines.push(Charge { item: :invoice_fee, amount }) }
+  lines
+}
+
 fn all_reductions(steps: Steps) -> List<Reduction> {
   proved require is_lowered(steps.prices, steps.capped), is_lowered(steps.capped, steps.affordable)
   proved require is_lowered(steps.affordable, steps.for_stay),
@@ -117,6 +131,7 @@ fn all_reductions(steps: Steps) -> List<Reduction> {
   claim taken_off(result, :rent) == steps.prices.rent - steps.due.rent
   claim taken_off(result, :meals) == steps.prices.meals - steps.due.meals
   claim taken_off(result, :care) == steps.prices.care - steps.due.care
+  claim taken_off(result, :invoice_fee) == steps.prices.for_invoice() - steps.due.for_invoice()
   claim taken_for(result, :ceiling) == steps.prices.total() - steps.capped.total()
   claim taken_for(result, :means) == steps.capped.total() - steps.affordable.total()
   claim taken_for(result, :food) == steps.prorated.total() - steps.due.total()
@@ -141,6 +156,7 @@ fn reductions(reason: Reason, before: Charges, after: Charges) -> List<Reduction
   claim taken_off(result, :rent) == before.rent - after.rent
   claim taken_off(result, :meals) == before.meals - after.meals
   claim taken_off(result, :care) == before.care - after.care
+  claim taken_off(result, :invoice_fee) == before.for_invoice() - after.for_invoice()
   claim every named: Reason {
     taken_for(result, named) == if named == reason { before.total() - after.total() } else { 0 }
   }
@@ -154,6 +170,7 @@ fn reductions(reason: Reason, before: Charges, after: Charges) -> List<Reduction
   claim every i in 1..result.size { place_in_order(result[i - 1]) < place_in_order(result[i]) }
 
   lines = [
+    Reduction { item: :invoice_fee, reason, amount: before.for_invoice() - after.for_invoice() },
     Reduction { item: :care, reason, amount: before.care - after.care },
     Reduction { item: :meals, reason, amount: before.meals - after.meals },
     Reduction { item: :rent, reason, amount: before.rent - after.rent },
@@ -163,7 +180,10 @@ fn reductions(reason: Reason, before: Charges, after: Charges) -> List<Reduction
 }
 
 spec fn is_lowered(before: Charges, after: Charges) -> Bool {
-  after.rent <= before.rent and after.meals <= before.meals and after.care <= before.care
+  after.rent <= before.rent
+    and after.meals <= before.meals
+    and after.care <= before.care
+    and after.for_invoice() <= before.for_invoice()
 }
 
 spec fn taken_by_step(steps: Steps, reason: Reason, item: Item) -> Int {
@@ -183,6 +203,7 @@ pub spec fn amount_of(charges: Charges, item: Item) -> Int {
     :rent => charges.rent
     :meals => charges.meals
     :care => charges.care
+    :invoice_fee => charges.for_invoice()
   }
 }
 
@@ -203,9 +224,10 @@ pub spec fn place_in_order(line: Reduction) -> Int {
     :food => 4
   }
 
-  3 * step + match line.item {
-    :care => 0
-    :meals => 1
-    :rent => 2
+  4 * step + match line.item {
+    :invoice_fee => 0
+    :care => 1
+    :meals => 2
+    :rent => 3
   }
 }

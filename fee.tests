@@ -448,3 +448,106 @@ test "a married resident moves in, goes to hospital and dies in one month" {
   expect statement.determined_by == :means
   expect statement.due_by_other_calculation == 7726
 }
+
+fn on_paper(facts: Facts) -> Statement {
+  calculate(Facts { ..facts, rates: Rates { ..facts.rates, invoice_fee: 45 } })
+}
+
+fn off_invoice_fee(statement: Statement) -> List<(Reason, Int)> {
+  statement.reductions
+    .filter(line => line.item == :invoice_fee)
+    .map(line => (line.reason, line.amount))
+}
+
+test "the invoice fee is the last charge, and is outside the ceiling" {
+  facts = during(Period { month: april })
+  statement = on_paper(facts)
+  expect statement.charges.map(line => line.item) == [:rent, :meals, :care, :invoice_fee]
+  expect statement.charges.last() == Charge { item: :invoice_fee, amount: 45 }
+  expect statement.reductions == [above_ceiling]
+  expect statement.determined_by == :ceiling
+  expect statement.amount_due == 13_705
+  expect statement.due == Charges { rent: 6800, meals: 4200, care: 2660, invoice_fee: 45 }
+  expect statement.available_for_care == 9100
+
+  cheaper = on_paper(Facts { ..facts, rates: Rates { ..facts.rates, care_price: 2000 } })
+  expect cheaper.amount_due == 13_045
+  expect cheaper.determined_by == :price
+}
+
+test "days away don't lower the invoice fee" {
+  statement = on_paper(during(Period { month: april, days_away: 10 }))
+  expect lines_for(statement, :days_away) == [(:care, 887), (:meals, 1400)]
+  expect statement.amount_due == 11_418
+}
+
+test "both of the spouses' calculations have the invoice fee" {
+  spouse = Partner {
+    relation: :married,
+    income: 20_000,
+    lives: :at_home(Home { housing_cost: 6200 }),
+  }
+
+  statement = on_paper(Facts { ..during(Period { month: april }, income: 30_000), partner: spouse })
+  expect statement.means.calculation == :half_of_joint_income
+  expect statement.amount_due == 13_705
+  expect statement.due_by_other_calculation == 13_705
+}
+
+test "the invoice fee never takes the personal allowance" {
+  (income, waived, amount_due) = each((18_604, 1, 13_704), (18_560, 45, 13_660), (4900, 45, 0))
+  statement = on_paper(during(Period { month: april }, income))
+  expect off_invoice_fee(statement) == [(:means, waived)]
+  expect statement.amount_due == amount_due
+  expect statement.determined_by == :means
+}
+
+test "a resident who can just afford the invoice fee pays it" {
+  statement = on_paper(during(Period { month: april }, income: 18_605))
+  expect statement.amount_due == 13_705
+  expect statement.determined_by == :ceiling
+}
+
+test "the invoice fee never takes what a partner at home needs" {
+  statement = on_paper(Facts { ..single(18_680), partner: partner_at_home(:cohabiting, 13_290) })
+  expect statement.due.invoice_fee == 10
+}
+
+test "the invoice fee never takes the food money" {
+  statement = on_paper(away(april, 10, income: 19_293, food: 9000))
+  expect for_food(statement) == [(:invoice_fee, 25)]
+  expect statement.amount_due == 19_293 - 4900 - 3000
+  expect statement.determined_by == :means
+}
+
+test "the invoice fee changes nothing else that's due, nor the means" (facts: Facts) {
+  statement = calculate(facts)
+  without = calculate(Facts { ..facts, rates: Rates { ..facts.rates, invoice_fee: 0 } })
+  expect Charges { ..statement.due, invoice_fee: none } == without.due
+  expect statement.reductions.filter(line => line.item != :invoice_fee) == without.reductions
+  expect statement.means == without.means
+  expect statement.available_for_care == without.available_for_care
+}
+
+test "the two parts of a month that's split by a move share one invoice fee" {
+  first = on_paper(during(Period { month: april, moved_out: on(15), room_cleared: on(20) }))
+  second = on_paper(during(Period { month: april, moved_in: on(21) }))
+  expect off_invoice_fee(first) == [(:part_month, 15)]
+  expect off_invoice_fee(second) == [(:part_month, 30)]
+  expect second.determined_by == :ceiling
+}
+
+test "a move doesn't bring back an invoice fee that the whole month would have waived" {
+  statement = on_paper(during(Period { month: april, moved_in: on(21) }, income: 18_560))
+  expect off_invoice_fee(statement) == [(:means, 45)]
+}
+
+test "the invoice fee is whole if no other statement can charge for the month" {
+  stay = each(
+    Period { month: april, died: on(20) },
+    Period { month: april, died: on(25, month: 3), room_cleared: on(8) },
+    Period { month: april, moved_in: on(1), moved_out: on(10), room_cleared: on(30) },
+  )
+
+  expect on_paper(during(stay)).due.invoice_fee == 45
+}

@@ -88,6 +88,7 @@ spec fn price_of(facts: Facts, item: Item) -> Int {
     :rent => facts.resident.rent
     :meals => facts.rates.meals_price
     :care => facts.rates.care_price
+    :invoice_fee => facts.rates.invoice_fee
   }
 }
 
@@ -102,7 +103,7 @@ spec fn after_ceiling(facts: Facts, item: Item) -> Int {
 // What can't be paid from `spare` comes off care, then meals, then rent.
 spec fn after_means(facts: Facts, item: Item, spare: Int) -> Int {
   reduced_earlier = match item {
-    :care => 0
+    :invoice_fee | :care => 0
     :meals => after_ceiling(facts, :care)
     :rent => after_ceiling(facts, :care) + after_ceiling(facts, :meals)
   }
@@ -139,7 +140,7 @@ spec fn bill_within(facts: Facts, spare: Int) -> Int {
 // What would eat into the food money comes off care, then meals, then rent.
 spec fn after_food(facts: Facts, item: Item, spare: Int) -> Int {
   reduced_earlier = match item {
-    :care => 0
+    :invoice_fee | :care => 0
     :meals => after_days_away(facts, :care, spare)
     :rent => after_days_away(facts, :care, spare) + after_days_away(facts, :meals, spare)
   }

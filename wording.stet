@@ -81,7 +81,7 @@ fn means_rows(statement: Statement) -> List<Row> {
 
   rows.push(remainder("Left for rent, meals and care", assessed.available()))
   for line in statement.charges {
-    if line.item != :care { rows.push(deduction(item_name(line.item), line.amount)) }
+    if line.item is :rent | :meals { rows.push(deduction(item_name(line.item), line.amount)) }
   }
 
   rows.push(remainder("Left for care", statement.available_for_care))
@@ -125,9 +125,10 @@ fn remainder(label: Str, amount: Int) -> Row {
 fn kronor(amount: Int) -> Text { amount.with_commas().replace(",", " ") + " kr" }
 
 table item_name(item: Item) -> Str {
-  :rent  => "Rent"
-  :meals => "Meals"
-  :care  => "Care"
+  :rent        => "Rent"
+  :meals       => "Meals"
+  :care        => "Care"
+  :invoice_fee => "Invoice fee"
 }
 
 table reason_words(reason: Reason, is_elsewhere: Bool) -> Str {
@@ -149,13 +150,19 @@ table other_calculation(used: Calculation) -> Str {
   :half_of_joint_income => "With your own income counted"
 }
 
-fn explanation(statement: Statement) -> Str {
+fn explanation(statement: Statement) -> Text {
   is_only_rent = statement.days().meals_and_care == 0
+  what_is_due = if statement.due.for_invoice() > 0 {
+    "only the rent and the invoice fee are due"
+  } else {
+    "only the rent is due"
+  }
+
   match statement.determined_by {
     :price if is_only_rent and is_part_month(statement.period) =>
-      "The price determined the fee: only the rent is due."
+      "The price determined the fee: {what_is_due}."
     :price if is_only_rent =>
-      "The price determined the fee: you were away all month, so only the rent is due."
+      "The price determined the fee: you were away all month, so {what_is_due}."
     :price => "The price determined the fee: it is within the ceiling and your means."
     :ceiling => "The ceiling determined the fee: the price of care is above it."
     :means => "Your means determined the fee: it was reduced to what you can pay."

@@ -143,9 +143,9 @@ fn on(day: Int, of_month: Int = 4) -> Date {
   Date.of(2027, of_month, day) else panic("it's a date")
 }
 
-fn text_during(period: Period, income: Kronor = 25_000) -> Text {
+fn text_during(period: Period, income: Kronor = 25_000, invoice_fee: Kronor = 0) -> Text {
   facts = with_food(income, days_away: 0, food_allowance: 2400)
-  text_for(Facts { ..facts, period, rates: Rates { ..facts.rates, waiting_days: 3 } })
+  text_for(Facts { ..facts, period, rates: Rates { ..facts.rates, waiting_days: 3, invoice_fee } })
 }
 
 test "the page for a part month lists each share, and gives the days charged" {
@@ -261,6 +261,50 @@ test "a resident who is away all month is told that only the rent is due once th
     .ends_with("The ceiling determined the fee: the price of care is above it.\n")
   expect text_with(Absence { from: on(29, of_month: 3), reason: :other })
     .ends_with("The price determined the fee: you were away all month, so only the rent is due.\n")
+}
+
+test "the invoice fee is the last charge on the page, and isn't among the means" {
+  expect text_during(Period { month: on(1).year_month() }, invoice_fee: 45) == """
+    Care home fee for April 2027
+
+    Charges
+      Rent                          6 800 kr
+      Meals                         4 200 kr
+      Care                          3 100 kr
+      Invoice fee                      45 kr
+    Reductions
+      Care, above the ceiling        -440 kr
+    Amount due                     13 705 kr
+
+    Your means
+      Your income                  25 000 kr
+      Personal allowance           -4 900 kr
+    Left for rent, meals and care  20 100 kr
+      Rent                         -6 800 kr
+      Meals                        -4 200 kr
+    Left for care                   9 100 kr
+
+    The ceiling determined the fee: the price of care is above it.
+
+    """
+}
+
+test "in a month wholly away, the price's sentence has the invoice fee only if it's due" {
+  away = "The price determined the fee: you were away all month, so"
+  (income, amount_due, sentence) = each(
+    (25_000, 6845, "{away} only the rent and the invoice fee are due."),
+    (14_100, 6800, "{away} only the rent is due."),
+  )
+
+  text = text_during(Period { month: on(1).year_month(), days_away: 30 }, income, invoice_fee: 45)
+  expect printed_total(text, "Amount due") == amount_due
+  expect text.ends_with("\n{sentence}\n")
+}
+
+test "the price's sentence has the invoice fee in the month after a death too" {
+  period = Period { month: on(1).year_month(), died: on(25, of_month: 3), room_cleared: on(8) }
+  expect text_during(period, invoice_fee: 45)
+    .ends_with("The price determined the fee: only the rent and the invoice fee are due.\n")
 }
 
 test "the amount that's set aside for a partner at home is explained" {
@@ -402,12 +446,15 @@ fn expected_bill(facts: Facts, statement: Statement) -> List<Text> {
     "  Care | {plus(facts.rates.care_price)}",
   ]
 
+  invoice_fee = facts.rates.invoice_fee
+  if invoice_fee > 0 { lines.push("  Invoice fee | {plus(invoice_fee)}") }
   if statement.reductions.size > 0 { lines.push("Reductions") }
   for reduction in statement.reductions {
     item = match reduction.item {
       :rent => "Rent"
       :meals => "Meals"
       :care => "Care"
+      :invoice_fee => "Invoice fee"
     }
 
     reason = match reduction.reason {
@@ -488,12 +535,18 @@ fn expected_ending(statement: Statement) -> List<Text> {
     lines.push("A further {plus(statement.protected_for_food)} is protected {ending}.")
   }
 
+  only = if statement.amount_due > statement.due.rent {
+    "only the rent and the invoice fee are due"
+  } else {
+    "only the rent is due"
+  }
+
   lines.push(match statement.determined_by {
     :price
       if statement.days().meals_and_care == 0 and not lives_there_all_month(statement.period) =>
-        "The price determined the fee: only the rent is due."
+        "The price determined the fee: {only}."
     :price if statement.days().meals_and_care == 0 =>
-      "The price determined the fee: you were away all month, so only the rent is due."
+      "The price determined the fee: you were away all month, so {only}."
     :price => "The price determined the fee: it is within the ceiling and your means."
     :ceiling => "The ceiling determined the fee: the price of care is above it."
     :means => "Your means determined the fee: it was reduced to what you can pay."
@@ -558,6 +611,7 @@ test "the whole page is true for ordinary households" {
       rates: Rates {
         ..single(0, care_price: if thousands % 2 == 0 { 3000 } else { 2000 }).rates,
         food_allowance,
+        invoice_fee: thousands % 3 * 45,
       },
     }
 
@@ -581,7 +635,10 @@ test "the whole page is true for ordinary stays and absences" {
 
   for thousands in 5..=20 {
     facts = with_food(thousands * 1000 + 50, days_away: 0, food_allowance: 2400)
-    expect_a_true_page(Facts { ..facts, period, rates: Rates { ..facts.rates, waiting_days: 2 } })
+    for invoice_fee in [0, 45] {
+      rates = Rates { ..facts.rates, waiting_days: 2, invoice_fee }
+      expect_a_true_page(Facts { ..facts, period, rates })
+    }
   }
 }
 
@@ -619,7 +676,7 @@ test "an ordinary couple who follow the page both have enough" {
   }
 
   period = Period { month, days_away: each(0, 14, 31) }
-  rates = Rates { ..single(0).rates, food_allowance: 2400 }
+  rates = Rates { ..single(0).rates, food_allowance: 2400, invoice_fee: each(0, 45) }
   for thousands in 0..=40 {
     expect_the_page_to_leave_both_enough(Facts {
       ..single(thousands * 1000),
@@ -631,11 +688,15 @@ test "an ordinary couple who follow the page both have enough" {
 }
 
 // The harm: the page blames a limit for a bill that it didn't change. This goes by the page alone.
-test "in a month wholly away, the page names a limit only if the rent was lowered" (facts: Facts) {
+test "in a month wholly away, the page names a limit only if the bill was lowered" (facts: Facts) {
   period = Period { month: facts.period.month, days_away: facts.period.days() }
   page = text_for(Facts { ..facts, period })
-  expected = if printed_total(page, "Amount due") == facts.resident.rent {
+  paid = printed_total(page, "Amount due")
+  expected = if paid == facts.resident.rent {
     "The price determined the fee: you were away all month, so only the rent is due."
+  } else if paid == facts.resident.rent + facts.rates.invoice_fee {
+    "The price determined the fee: you were away all month, so only the rent and the invoice fee "
+      + "are due."
   } else {
     "Your means determined the fee: it was reduced to what you can pay."
   }
@@ -652,8 +713,12 @@ test "with only rent due, the page names a limit only if its share was lowered" 
     }
 
     page = text_for(Facts { ..facts, period })
-    expected = if printed_total(page, "Amount due") == facts.resident.rent * day / 30 {
+    paid = printed_total(page, "Amount due")
+    rent = facts.resident.rent * day / 30
+    expected = if paid == rent {
       "The price determined the fee: only the rent is due."
+    } else if paid == rent + facts.rates.invoice_fee * day / 30 {
+      "The price determined the fee: only the rent and the invoice fee are due."
     } else {
       "Your means determined the fee: it was reduced to what you can pay."
     }

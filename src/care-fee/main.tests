@@ -143,6 +143,48 @@ test "--json gives the dates, the days and the reductions for a part month" with
   })
 }
 
+fn with_invoice_fee(amount: Str) -> Text {
+  valid.replace("18000", "25000").replace("7300", "7300, \"invoice_fee\": {amount}")
+}
+
+test "--json gives the invoice fee among the charges, and in what's due" with scenarios {
+  with_tool(() => {
+    printed = json.parse(run_command("--json", with_invoice_fee("45")).stdout)
+    expect printed.at("charges").item(3).json() == `{"item":"invoice_fee","amount":45}`
+    expect printed.at("due").json() == `{"rent":7000,"meals":4000,"care":2660,"invoice_fee":45}`
+    expect printed.at("amount_due").int() == 13_705
+  })
+}
+
+test "--json gives an invoice fee that's all waived as 0 due" with scenarios {
+  with_tool(() => {
+    input = with_invoice_fee("45").replace("25000", "18660")
+    printed = json.parse(run_command("--json", input).stdout)
+    expect printed.at("reductions").item(1).json()
+      == `{"item":"invoice_fee","reason":"means","amount":45}`
+    expect printed.at("due").at("invoice_fee").int() == 0
+  })
+}
+
+test "an invoice fee of 0 is the same as none, and isn't mentioned" with scenarios {
+  (options, amount_due) = each(("", "13 660 kr"), ("--json", `"amount_due":13660`))
+  with_tool(() => {
+    printed = run_command(options, with_invoice_fee("0"))
+    expect printed == run_command(options, valid.replace("18000", "25000"))
+    expect printed.stdout.contains(amount_due)
+    expect not printed.stdout.lower_ascii().contains("invoice")
+  })
+}
+
+test "an invoice fee that's negative or not whole is refused by its name" with scenarios {
+  with_tool(() => {
+    expect run_command("", with_invoice_fee("-1"))
+      == refusal(`"rates.invoice_fee": must be 0 to 999999999999999`)
+    expect run_command("", with_invoice_fee("45.5"))
+      == refusal(`"rates.invoice_fee": must be a whole number`)
+  })
+}
+
 test "any statement reads back from JSON" (entered: facts.Facts) {
   statement = fee.calculate(entered)
   expect json.decode_strict<fee.Statement>(json.encode(statement)) == statement
