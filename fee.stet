@@ -74,7 +74,7 @@ pub fn calculate(facts: Facts) -> Statement {
 fn reduce(facts: Facts, assessed: Means) -> Steps {
   prices = facts.prices()
   capped = prices.under_ceiling(facts.rates.care_ceiling)
-  affordable = capped.within_means(assessed.available())
+  affordable = apply_means(facts, capped, assessed.available())
 
   // These come after the means, or a resident of small means would get nothing back for the days.
   // Both are shares of the full month, so that nothing is rounded twice.
@@ -87,6 +87,23 @@ fn reduce(facts: Facts, assessed: Means) -> Steps {
   // What those days gave back counts towards the food money.
   due = prorated.within_means(max(assessed.available() - facts.food_money(), 0))
   Steps { prices, capped, affordable, for_stay, prorated, due }
+}
+
+// The means are applied to a full month, but the invoice fee doesn't shrink with the days, so it
+// can be paid from what they take off the other charges.
+fn apply_means(facts: Facts, capped: Charges, available: Kronor) -> Charges {
+  monthly = capped.within_means(available)
+
+  // Not so in a month that's split by a move, whose two parts would then cost more than the whole.
+  period = facts.period
+  if period.days_of_invoice_fee() < period.days() { return monthly }
+
+  days = facts.count_days()
+  others = monthly.for_days(days.rent, days.meals_and_care, period.days()).before_invoice_fee()
+  Charges {
+    ..monthly,
+    invoice_fee: capped.invoice_fee.map(amount => min(amount, available - others)),
+  }
 }
 
 fn determiner(facts: Facts, steps: Steps) -> Determiner {

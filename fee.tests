@@ -551,3 +551,29 @@ test "the invoice fee is whole if no other statement can charge for the month" {
 
   expect on_paper(during(stay)).due.invoice_fee == 45
 }
+
+test "the invoice fee is paid from what the days take off, even if the means lowered the rest" {
+  (stay, amount_due) = each(
+    (Period { month: april, days_away: 10 }, 10_333),
+    (Period { month: april, days_away: 30 }, 6800),
+    (Period { month: april, died: on(20) }, 8066),
+  )
+
+  statement = on_paper(during(stay, income: 17_000))
+  expect off_invoice_fee(statement).is_empty()
+  expect statement.amount_due == amount_due + 45
+}
+
+test "with only rent charged, the means are named for part of the invoice fee, but not for none" {
+  (income, amount_due, named) = each(
+    (11_745, 6845, Determiner.price),
+    (11_744, 6844, Determiner.means),
+    (11_701, 6801, Determiner.means),
+    (11_700, 6800, Determiner.price),
+    (11_699, 6799, Determiner.means),
+  )
+
+  statement = on_paper(away(april, 30, income))
+  expect statement.amount_due == amount_due
+  expect statement.determined_by == named
+}

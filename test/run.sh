@@ -47,6 +47,15 @@ expect_exit 0 "$PROGRAM" away.json
 expect_text out '^A further 967 741 935 483 870 kr is protected'
 expect_text out '^Amount due  *32 258 064 516 128 kr$'
 
+# The largest invoice fee. It's waived beside the largest rent, and due in full by itself.
+sed "s/\"personal_allowance\": 1/\"personal_allowance\": 0, \"invoice_fee\": $most/" largest.json \
+  > paper.json
+expect_exit 0 "$PROGRAM" paper.json
+expect_text out '^  Invoice fee, beyond your means  *-999 999 999 999 999 kr$'
+sed -e 's/"9999-12"/&, "days_away": 31/' -e "s/\"rent\": $most/\"rent\": 0/" paper.json > fee.json
+expect_exit 0 "$PROGRAM" fee.json
+expect_text out '^Amount due  *999 999 999 999 999 kr$'
+
 # An absence for nearly every day of 300 years, latest first, with the longest wait. The months are
 # cut at 28 days, so every run is short, and all of its days are waiting days.
 {

@@ -24,6 +24,7 @@ data Story {
   days_to_clear: Int where 0 <= it <= 40,
   waiting_days: Int where 0 <= it <= 15,
   income_in_hundreds: Int where 50 <= it <= 200,
+  invoice_fee: Int where 0 <= it <= 300,
 }
 
 // For each day from diary_start, why the resident was away, if they were.
@@ -103,6 +104,7 @@ fn Story.statement(self, absences: List<Absence>) -> fee.Statement {
       partner_allowance: 7300,
       food_allowance: 2400,
       waiting_days: @waiting_days,
+      invoice_fee: @invoice_fee,
     },
   })
 }
