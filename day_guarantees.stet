@@ -31,6 +31,11 @@ spec fn lives_elsewhere(period: Period, day: Int) -> Bool {
   is_before(day, period.moved_in) or is_after(day, period.moved_out)
 }
 
+// Another statement can't charge for a day with rent on this one, nor for a day after a death.
+spec fn bears_invoice_fee(period: Period, day: Int) -> Bool {
+  has_the_room(period, day) or not lives_elsewhere(period, day)
+}
+
 spec fn is_day_away(period: Period, day: Int) -> Bool {
   lives_there(period, day) and is_absent(period.absences, day)
 }
@@ -49,7 +54,9 @@ pub proof fn the_days_are_counted_exactly(facts: Facts) {
   claim days.away == period.days_away + month.count(day => is_day_away(period, day))
   claim days.waiting == month.count(day => is_waiting_day(facts, day))
   claim days.meals_and_care == period.days_living_there() - days.away + days.waiting
+  claim period.days_elsewhere() == month.count(day => lives_elsewhere(period, day))
   claim facts.days_of_food() == days.away + month.count(day => lives_elsewhere(period, day))
+  claim period.days_of_invoice_fee() == month.count(day => bears_invoice_fee(period, day))
 
   spec start = month_start(period)
   spec end = next_month_start(period)
@@ -58,6 +65,8 @@ pub proof fn the_days_are_counted_exactly(facts: Facts) {
   spec rent_end = end_of(period, period.room_cleared else period.moved_out else period.died)
   count_of_stretch(start, end, first, rent_end, day => has_the_room(period, day))
   count_of_stretch(start, end, first, stay_end, day => lives_there(period, day))
+  spec invoice_end = if period.moved_out is none { end } else { rent_end }
+  count_of_stretch(start, end, first, invoice_end, day => bears_invoice_fee(period, day))
   count_outside_stretch(
     start,
     end,
@@ -193,6 +202,11 @@ pub proof fn no_day_is_counted_twice(before: Facts, after: Facts) {
   claim before.count_days().rent + after.count_days().rent <= before.period.days()
   claim before.count_days().meals_and_care + after.count_days().meals_and_care
     <= before.period.days()
+  claim if before.period.died is none {
+    before.period.days_of_invoice_fee() + after.period.days_of_invoice_fee() <= before.period.days()
+      and before.period.days_of_invoice_fee() > 0
+      and after.period.days_of_invoice_fee() > 0
+  }
 }
 
 // The rest is for `the_days_are_counted_exactly`, as the code counts by subtracting dates.

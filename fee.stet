@@ -91,7 +91,7 @@ fn reduce(facts: Facts, assessed: Means) -> Steps {
 
 // The means are applied to a full month, but the invoice fee doesn't shrink with the days, so it
 // can be paid from what they take off the other charges.
-fn apply_means(facts: Facts, capped: Charges, available: Kronor) -> Charges {
+internal fn apply_means(facts: Facts, capped: Charges, available: Kronor) -> Charges {
   monthly = capped.within_means(available)
 
   // Not so in a month that's split by a move, whose two parts would then cost more than the whole.

@@ -7,10 +7,10 @@ import ./day_guarantees {
   have_the_same_days, is_split_by_a_move, no_day_is_counted_twice, the_same_days_are_counted_alike,
   is_same_stay, keeps_every_day_away, more_days_away_are_never_charged_more,
 }
-import ./facts { Facts, Home }
+import ./facts { Facts, Home, Rates }
 import ./fee {
-  Charge, Item, Reason, Reduction, Statement, amount_of, calculate, place_in_order, taken_for,
-  taken_off,
+  Charge, Item, Reason, Reduction, Statement, amount_of, apply_means, calculate, place_in_order,
+  taken_for, taken_off,
 }
 import ./means { Calculation }
 
@@ -100,7 +100,8 @@ spec fn after_ceiling(facts: Facts, item: Item) -> Int {
   }
 }
 
-// What can't be paid from `spare` comes off care, then meals, then rent.
+// From here to `after_food`, the terms are for rent, meals and care, and never read the invoice
+// fee. What can't be paid from `spare` comes off care, then meals, then rent.
 spec fn after_means(facts: Facts, item: Item, spare: Int) -> Int {
   reduced_earlier = match item {
     :invoice_fee | :care => 0
@@ -149,6 +150,38 @@ spec fn after_food(facts: Facts, item: Item, spare: Int) -> Int {
   max(after_days_away(facts, item, spare) - unpaid, 0)
 }
 
+spec fn is_shared_by_a_move(facts: Facts) -> Bool {
+  facts.period.days_of_invoice_fee() < days_in_month(facts)
+}
+
+spec fn invoice_share(facts: Facts, monthly: Int) -> Int {
+  share_of(facts, monthly, facts.period.days_of_invoice_fee())
+}
+
+// The invoice fee gets what the other charges leave: this month's, or with a move, a full month's.
+spec fn invoice_after_means(facts: Facts, spare: Int) -> Int {
+  others = if is_shared_by_a_move(facts) {
+    cost_with_ceiling(facts)
+  } else {
+    bill_before_food(facts, spare)
+  }
+
+  min(facts.rates.invoice_fee, max(spare - others, 0))
+}
+
+spec fn invoice_before_food(facts: Facts, spare: Int) -> Int {
+  invoice_share(facts, invoice_after_means(facts, spare))
+}
+
+spec fn invoice_after_food(facts: Facts, spare: Int) -> Int {
+  left = max(spare - food_money(facts) - bill_before_food(facts, spare), 0)
+  min(invoice_before_food(facts, spare), left)
+}
+
+spec fn amount_due_from(facts: Facts, spare: Int) -> Int {
+  bill_within(facts, spare) + invoice_after_food(facts, spare)
+}
+
 pub proof fn care_fee_is_limited(facts: Facts) {
   spec care = calculate(facts).due.care
   claim 0 <= care <= min(facts.rates.care_price, facts.rates.care_ceiling)
@@ -189,10 +222,11 @@ pub proof fn the_other_calculation_is_never_cheaper(facts: Facts) {
   claim (statement.due_by_other_calculation is not none) == is_married(facts)
   claim if statement.due_by_other_calculation is some(other) { statement.amount_due <= other }
 
-  spec assessment = means.assess(facts)
-  if assessment.other is some(other) {
-    lower_means_never_cost_more(facts, assessment.used.available(), other.available())
-  }
+  each_calculation_is_priced_exactly(facts)
+  the_better_calculation_is_named(facts)
+  spec own = spare_by(facts, :own_income)
+  spec joint = spare_by(facts, :half_of_joint_income)
+  lower_means_never_cost_more(facts, min(own, joint), max(own, joint))
 }
 
 // The joint income is named only when it leaves less to be charged, so a tie goes to own income.
@@ -206,9 +240,9 @@ pub proof fn each_calculation_is_priced_exactly(facts: Facts) {
   spec statement = calculate(facts)
   spec named = statement.means.calculation
   spec unnamed = if named == :own_income { Calculation.half_of_joint_income } else { :own_income }
-  claim statement.amount_due == bill_within(facts, spare_by(facts, named))
+  claim statement.amount_due == amount_due_from(facts, spare_by(facts, named))
   claim if statement.due_by_other_calculation is some(amount) {
-    amount == bill_within(facts, spare_by(facts, unnamed))
+    amount == amount_due_from(facts, spare_by(facts, unnamed))
   }
 
   spec assessment = means.assess(facts)
@@ -218,26 +252,36 @@ pub proof fn each_calculation_is_priced_exactly(facts: Facts) {
 
 // A lemma that ties the calculation's steps to the terms above, whatever the means are.
 proof fn each_step_is_exact(facts: Facts, spare: Kronor) {
-  spec affordable = facts.prices().under_ceiling(facts.rates.care_ceiling).within_means(spare)
+  spec affordable =
+    apply_means(facts, facts.prices().under_ceiling(facts.rates.care_ceiling), spare)
   spec days = facts.count_days()
+  spec invoiced =
+    affordable.with_invoice_share(facts.period.days_of_invoice_fee(), facts.period.days())
   spec for_stay =
-    affordable.for_days(days.rent, facts.period.days_living_there(), facts.period.days())
-  spec prorated = affordable.for_days(days.rent, days.meals_and_care, facts.period.days())
+    invoiced.for_days(days.rent, facts.period.days_living_there(), facts.period.days())
+  spec prorated = invoiced.for_days(days.rent, days.meals_and_care, facts.period.days())
   spec due = prorated.within_means(max(spare - facts.food_money(), 0))
   claim every item: Item {
-    amount_of(affordable, item) == after_means(facts, item, spare)
+    item == :invoice_fee or amount_of(affordable, item) == after_means(facts, item, spare)
   }
 
   claim every item: Item {
-    amount_of(for_stay, item) == after_part_month(facts, item, spare)
+    item == :invoice_fee or amount_of(for_stay, item) == after_part_month(facts, item, spare)
   }
 
   claim every item: Item {
-    amount_of(prorated, item) == after_days_away(facts, item, spare)
+    item == :invoice_fee or amount_of(prorated, item) == after_days_away(facts, item, spare)
   }
 
-  claim every item: Item { amount_of(due, item) == after_food(facts, item, spare) }
-  claim due.total() == bill_within(facts, spare)
+  claim every item: Item {
+    item == :invoice_fee or amount_of(due, item) == after_food(facts, item, spare)
+  }
+
+  claim due.before_invoice_fee() == bill_within(facts, spare)
+  claim affordable.for_invoice() == invoice_after_means(facts, spare)
+  claim for_stay.for_invoice() == invoice_before_food(facts, spare)
+  claim prorated.for_invoice() == invoice_before_food(facts, spare)
+  claim due.for_invoice() == invoice_after_food(facts, spare)
 
   prove affordable.rent == after_means(facts, :rent, spare)
   prove affordable.meals == after_means(facts, :meals, spare)
@@ -253,27 +297,85 @@ pub proof fn a_partner_never_raises_the_bill(couple: Facts, single: Facts) {
   claim calculate(couple).amount_due <= calculate(single).amount_due
 
   // A partner can only lower the means, and lower means can only lower the bill.
-  lower_means_never_cost_more(
-    couple,
-    means.assess(couple).used.available(),
-    means.assess(single).used.available(),
-  )
+  the_amount_due_is_exact(couple)
+  the_amount_due_is_exact(single)
+  lower_means_never_cost_more(couple, spare_income(couple), spare_income(single))
+  prove amount_due_from(couple, spare_income(single))
+    == amount_due_from(single, spare_income(single))
 }
 
 proof fn lower_means_never_cost_more(facts: Facts, lower: Kronor, higher: Kronor) {
   require lower <= higher
+  claim amount_due_from(facts, lower) <= amount_due_from(facts, higher)
 
-  spec capped = facts.prices().under_ceiling(facts.rates.care_ceiling)
-  spec period = facts.period
   spec days = facts.count_days()
-  claim capped.within_means(lower).for_days(days.rent, days.meals_and_care, period.days()).total()
-    <= capped.within_means(higher).for_days(days.rent, days.meals_and_care, period.days()).total()
+  spec month = days_in_month(facts)
+  a_share_grows(
+    after_means(facts, :rent, lower),
+    after_means(facts, :rent, higher),
+    days.rent,
+    month,
+  )
+  a_share_grows(
+    after_means(facts, :meals, lower),
+    after_means(facts, :meals, higher),
+    days.meals_and_care,
+    month,
+  )
+  a_share_grows(
+    after_means(facts, :care, lower),
+    after_means(facts, :care, higher),
+    days.meals_and_care,
+    month,
+  )
+  prove bill_before_food(facts, lower) <= bill_before_food(facts, higher)
+  the_bill_has_two_limits(facts, lower)
+  the_bill_has_two_limits(facts, higher)
+  if is_shared_by_a_move(facts) {
+    a_share_grows(
+      invoice_after_means(facts, lower),
+      invoice_after_means(facts, higher),
+      facts.period.days_of_invoice_fee(),
+      month,
+    )
+  }
+}
+
+proof fn a_share_grows(lower: Int, higher: Int, part: Int, days: Int) {
+  require 0 <= lower <= higher, 0 <= part, 1 <= days <= 31
+  claim lower * part / days <= higher * part / days
+}
+
+// The bill is the month's charges, or what's left after the food money if that's less.
+proof fn the_bill_has_two_limits(facts: Facts, spare: Kronor) {
+  spec invoice_fee = if is_shared_by_a_move(facts) {
+    invoice_before_food(facts, spare)
+  } else {
+    facts.rates.invoice_fee
+  }
+
+  claim amount_due_from(facts, spare)
+    == min(bill_before_food(facts, spare) + invoice_fee, max(spare - food_money(facts), 0))
+
+  prove food_money(facts) >= 0
+  prove invoice_before_food(facts, spare) >= 0
+  prove if not is_shared_by_a_move(facts) {
+    invoice_before_food(facts, spare) == invoice_after_means(facts, spare)
+  }
+}
+
+proof fn the_amount_due_is_exact(facts: Facts) {
+  claim calculate(facts).amount_due == amount_due_from(facts, spare_income(facts))
+
+  each_calculation_is_priced_exactly(facts)
+  the_better_calculation_is_named(facts)
 }
 
 // Without this, a bill of zero would meet every limit.
 pub proof fn nothing_is_waived_needlessly(facts: Facts) {
   require is_at_home_all_month(facts)
-  claim calculate(facts).amount_due == min(cost_with_ceiling(facts), spare_income(facts))
+  claim calculate(facts).amount_due
+    == min(cost_with_ceiling(facts) + facts.rates.invoice_fee, spare_income(facts))
 
   every_day_is_charged(facts)
 }
@@ -292,6 +394,7 @@ proof fn every_day_is_charged(facts: Facts) {
   require is_at_home_all_month(facts)
   claim facts.count_days().rent == days_in_month(facts)
   claim facts.count_days().meals_and_care == days_in_month(facts)
+  claim facts.period.days_of_invoice_fee() == days_in_month(facts)
   claim facts.food_money() == 0
   claim calculate(facts).due == facts.prices()
     .under_ceiling(facts.rates.care_ceiling)
@@ -300,11 +403,15 @@ proof fn every_day_is_charged(facts: Facts) {
 
 pub proof fn the_determiner_is_true(facts: Facts) {
   spec spare = spare_income(facts)
+  spec invoice_fee = invoice_after_food(facts, spare)
   spec can_afford = if is_only_rent_charged(facts) {
     bill_within(facts, spare) == full_rent_for_its_days(facts)
+      and (invoice_fee == 0 or invoice_fee == invoice_share(facts, facts.rates.invoice_fee))
   } else {
     spare >= cost_with_ceiling(facts)
       and bill_within(facts, spare) == bill_before_food(facts, spare)
+      and invoice_after_means(facts, spare) == facts.rates.invoice_fee
+      and invoice_fee == invoice_before_food(facts, spare)
   }
 
   spec is_capped =
@@ -314,17 +421,23 @@ pub proof fn the_determiner_is_true(facts: Facts) {
     :ceiling => can_afford and is_capped
     :means => not can_afford
   }
+
+  the_means_are_shown_truly(facts)
+  each_step_is_exact(facts, means.assess(facts).used.available())
 }
 
-// With no day of meals and care, a limit is named exactly when it lowered the rent for the days.
+// With no day of meals and care, a limit is named exactly when it lowered the rent for the days,
+// or left only a part of the invoice fee.
 pub proof fn no_idle_limit_is_named_for_rent_alone(facts: Facts) {
   require is_only_rent_charged(facts)
 
   spec statement = calculate(facts)
+  spec invoice_fee = statement.due.for_invoice()
+  spec is_fee_cut = 0 < invoice_fee < invoice_share(facts, facts.rates.invoice_fee)
   claim match statement.determined_by {
-    :price => statement.amount_due == full_rent_for_its_days(facts)
+    :price => statement.amount_due - invoice_fee == full_rent_for_its_days(facts) and not is_fee_cut
     :ceiling => false
-    :means => statement.amount_due < full_rent_for_its_days(facts)
+    :means => statement.amount_due - invoice_fee < full_rent_for_its_days(facts) or is_fee_cut
   }
 }
 
@@ -343,16 +456,16 @@ pub proof fn each_charge_is_its_days_share(present: Facts, away: Facts) {
   claim if days.meals_and_care == 0 { due.meals == 0 and due.care == 0 }
 
   // No more comes off than the food money calls for, so with none, each charge is just its share.
-  claim due.total() == min(rent + meals + care, max(spare_income(away) - food_money(away), 0))
+  claim due.before_invoice_fee()
+    == min(rent + meals + care, max(spare_income(away) - food_money(away), 0))
   claim if food_money(away) == 0 { due.rent == rent and due.meals == meals and due.care == care }
 
   every_day_is_charged(present)
   the_means_are_shown_truly(away)
   prove away.food_money() == food_money(away)
-  spec prorated = full.for_days(days.rent, days.meals_and_care, away.period.days())
-  prove due
-    == prorated.within_means(max(means.assess(away).used.available() - away.food_money(), 0))
-  prove prorated.rent == rent and prorated.meals == meals and prorated.care == care
+  the_means_are_shown_truly(present)
+  each_step_is_exact(present, means.assess(present).used.available())
+  each_step_is_exact(away, means.assess(away).used.available())
 }
 
 // The two parts may be billed for any days, so long as no day is charged in both.
@@ -362,6 +475,9 @@ pub proof fn a_split_month_never_costs_more(whole: Facts, before: Facts, after: 
     before.period.month == whole.period.month
   require after == Facts { ..whole, period: after.period }, after.period.month == whole.period.month
   require is_split_by_a_move(before.period, after.period)
+
+  // A first part that ends in a death isn't a move, and bears the whole invoice fee.
+  require before.period.died is none or whole.rates.invoice_fee == 0
   claim calculate(before).amount_due + calculate(after).amount_due <= calculate(whole).amount_due
 
   no_day_is_counted_twice(before, after)
@@ -374,6 +490,31 @@ pub proof fn a_split_month_never_costs_more(whole: Facts, before: Facts, after: 
   shares_fit_in_the_whole(full.rent, first.rent, second.rent, days)
   shares_fit_in_the_whole(full.meals, first.meals_and_care, second.meals_and_care, days)
   shares_fit_in_the_whole(full.care, first.meals_and_care, second.meals_and_care, days)
+  the_invoice_fee_is_shared(whole, before)
+  the_invoice_fee_is_shared(whole, after)
+  if before.period.died is none {
+    shares_fit_in_the_whole(
+      full.for_invoice(),
+      before.period.days_of_invoice_fee(),
+      after.period.days_of_invoice_fee(),
+      days,
+    )
+  }
+}
+
+proof fn the_invoice_fee_is_shared(whole: Facts, part: Facts) {
+  require is_at_home_all_month(whole), whole.period.month == part.period.month
+  require part == Facts { ..whole, period: part.period }
+  claim if is_shared_by_a_move(part) or whole.rates.invoice_fee == 0 {
+    calculate(part).due.for_invoice() <= invoice_share(part, calculate(whole).due.for_invoice())
+  }
+
+  every_day_is_charged(whole)
+  the_means_are_shown_truly(whole)
+  the_invoice_fee_is_exact(part)
+  prove if is_shared_by_a_move(part) {
+    calculate(whole).due.for_invoice() == invoice_after_means(part, spare_income(part))
+  }
 }
 
 proof fn shares_fit_in_the_whole(amount: Int, first: Int, second: Int, days: Int) {
@@ -407,19 +548,15 @@ pub proof fn more_days_away_never_cost_more(fewer: Facts, more: Facts) {
 
   // Both of the bill's limits fall as the days away rise.
   more_days_away_are_never_charged_more(fewer, more)
-  spec spare = means.assess(fewer).used.available()
-  spec monthly = fewer.prices().under_ceiling(fewer.rates.care_ceiling).within_means(spare)
-  prove more.food_money() >= fewer.food_money()
-  prove monthly.for_days(
-    more.count_days().rent,
-    more.count_days().meals_and_care,
-    more.period.days(),
-  ).total()
-    <= monthly.for_days(
-      fewer.count_days().rent,
-      fewer.count_days().meals_and_care,
-      fewer.period.days(),
-    ).total()
+  the_amount_due_is_exact(fewer)
+  the_amount_due_is_exact(more)
+  spec spare = spare_income(fewer)
+  the_bill_has_two_limits(fewer, spare)
+  the_bill_has_two_limits(more, spare)
+  prove food_money(more) >= food_money(fewer)
+  prove after_days_away(more, :meals, spare) <= after_days_away(fewer, :meals, spare)
+  prove after_days_away(more, :care, spare) <= after_days_away(fewer, :care, spare)
+  prove bill_before_food(more, spare) <= bill_before_food(fewer, spare)
 }
 
 // The food money covers the days away, and with a krona less it wouldn't.
@@ -430,12 +567,78 @@ pub proof fn the_food_money_is_exact(facts: Facts) {
   claim (shown - 1) * days < facts.rates.food_allowance * facts.days_of_food() <= shown * days
 }
 
-// A reduction for food never appears without the food money that explains it.
+// Unless a move shares the month, the invoice fee is waived only as far as it can't be spared.
+pub proof fn the_invoice_fee_is_exact(facts: Facts) {
+  spec due = calculate(facts).due
+  spec spare = spare_income(facts)
+  claim due.for_invoice() == invoice_after_food(facts, spare)
+  claim if not is_shared_by_a_move(facts) {
+    due.for_invoice()
+      == min(facts.rates.invoice_fee, max(spare - food_money(facts) - due.before_invoice_fee(), 0))
+  }
+
+  the_means_are_shown_truly(facts)
+  each_step_is_exact(facts, means.assess(facts).used.available())
+}
+
+pub proof fn the_invoice_fee_changes_nothing_else(facts: Facts, without: Facts) {
+  require without == Facts { ..facts, rates: Rates { ..facts.rates, invoice_fee: 0 } }
+
+  spec one = calculate(facts)
+  spec other = calculate(without)
+  claim one.due.rent == other.due.rent and one.due.meals == other.due.meals
+  claim one.due.care == other.due.care
+  claim one.means == other.means and one.available_for_care == other.available_for_care
+  claim one.protected_for_food == other.protected_for_food
+  claim one.amount_due == other.amount_due + one.due.for_invoice()
+
+  prove means.assess(facts) == means.assess(without)
+}
+
+// A reduction for food never appears without the food money that explains it. It names the means,
+// unless all that it took was the invoice fee, and left a bill that's just the full rent.
 pub proof fn a_reduction_for_food_names_the_means(facts: Facts) {
   spec statement = calculate(facts)
+  spec is_just_the_rent = facts.rates.invoice_fee > 0
+    and is_only_rent_charged(facts)
+    and statement.due.for_invoice() == 0
+    and statement.amount_due == full_rent_for_its_days(facts)
+  claim if taken_for(statement.reductions, :food) > 0 { statement.protected_for_food > 0 }
   claim if taken_for(statement.reductions, :food) > 0 {
-    statement.determined_by == :means and statement.protected_for_food > 0
+    statement.determined_by == :means or is_just_the_rent
   }
+
+  the_food_takes_off_the_excess(facts)
+  the_shares_are_limited(facts, spare_income(facts))
+  the_determiner_is_true(facts)
+  the_food_money_is_exact(facts)
+  the_amount_due_is_exact(facts)
+  the_invoice_fee_is_exact(facts)
+}
+
+proof fn the_food_takes_off_the_excess(facts: Facts) {
+  spec spare = spare_income(facts)
+  claim taken_for(calculate(facts).reductions, :food)
+    == bill_before_food(facts, spare)
+      + invoice_before_food(facts, spare)
+      - amount_due_from(facts, spare)
+
+  the_means_are_shown_truly(facts)
+  each_step_is_exact(facts, means.assess(facts).used.available())
+}
+
+proof fn the_shares_are_limited(facts: Facts, spare: Kronor) {
+  claim bill_before_food(facts, spare) + invoice_before_food(facts, spare) <= spare
+  claim after_days_away(facts, :rent, spare) <= full_rent_for_its_days(facts)
+  claim invoice_before_food(facts, spare) <= invoice_share(facts, facts.rates.invoice_fee)
+  claim if is_only_rent_charged(facts) {
+    bill_before_food(facts, spare) == after_days_away(facts, :rent, spare)
+  }
+
+  prove after_days_away(facts, :rent, spare) <= after_means(facts, :rent, spare)
+  prove after_days_away(facts, :meals, spare) <= after_means(facts, :meals, spare)
+  prove after_days_away(facts, :care, spare) <= after_means(facts, :care, spare)
+  prove invoice_before_food(facts, spare) <= invoice_after_means(facts, spare)
 }
 
 spec fn left_of(statement: Statement, item: Item) -> Int {
@@ -449,6 +652,7 @@ pub proof fn the_lines_are_true(facts: Facts) {
   claim left_of(statement, :rent) == statement.due.rent
   claim left_of(statement, :meals) == statement.due.meals
   claim left_of(statement, :care) == statement.due.care
+  claim left_of(statement, :invoice_fee) == statement.due.for_invoice()
 }
 
 pub proof fn the_ceiling_takes_off_what_is_above_it(facts: Facts) {
@@ -460,26 +664,48 @@ pub proof fn the_means_take_off_what_cannot_be_paid(facts: Facts) {
   spec statement = calculate(facts)
   claim taken_for(statement.reductions, :means)
     == max(cost_with_ceiling(facts) - spare_income(facts), 0)
+      + facts.rates.invoice_fee
+      - invoice_after_means(facts, spare_income(facts))
   claim statement.available_for_care == max(spare_income(facts) - rent_and_meals(facts), 0)
 
   the_means_are_shown_truly(facts)
+  each_step_is_exact(facts, statement.means.available())
   spec capped = facts.prices().under_ceiling(facts.rates.care_ceiling)
   prove taken_for(statement.reductions, :means)
-    == capped.total() - capped.within_means(statement.means.available()).total()
+    == capped.total() - apply_means(facts, capped, statement.means.available()).total()
 }
 
 // Otherwise a charge and its reduction could both be overstated, and the lines would still add up.
 pub proof fn the_charges_are_the_prices(facts: Facts) {
   spec statement = calculate(facts)
   claim statement.period == facts.period and statement.days() == facts.count_days()
-  claim statement.charges == [
+  claim statement.charges[..3] == [
     Charge { item: :rent, amount: facts.resident.rent },
     Charge { item: :meals, amount: facts.rates.meals_price },
     Charge { item: :care, amount: facts.rates.care_price },
   ]
+
+  spec has_fee = facts.rates.invoice_fee > 0
+  claim statement.charges.size == if has_fee { 4 } else { 3 }
+  claim if has_fee {
+    statement.charges[3] == Charge { item: :invoice_fee, amount: facts.rates.invoice_fee }
+  }
+
+  claim (statement.due.invoice_fee is not none) == has_fee
+}
+
+spec fn invoice_reduction(facts: Facts, reason: Reason) -> Int {
+  spare = spare_income(facts)
+  match reason {
+    :ceiling | :days_away => 0
+    :means => facts.rates.invoice_fee - invoice_after_means(facts, spare)
+    :part_month => invoice_after_means(facts, spare) - invoice_before_food(facts, spare)
+    :food => invoice_before_food(facts, spare) - invoice_after_food(facts, spare)
+  }
 }
 
 spec fn reduction_of(facts: Facts, item: Item, reason: Reason) -> Int {
+  if item == :invoice_fee { return invoice_reduction(facts, reason) }
   spare = spare_income(facts)
   match reason {
     :ceiling => price_of(facts, item) - after_ceiling(facts, item)
