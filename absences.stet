@@ -44,6 +44,7 @@ pub fn count_away(
   nearby = overlapping(absences, first - waiting_days, last)
   var away = 0, waiting = 0
   for day in first..last + 1 {
+    // Both counts are right for the days so far.
     invariant away == range_list(first, day).count(each => is_absent(absences, each))
     invariant waiting
       == range_list(first, day).count(each => is_waiting(absences, each, waiting_days))

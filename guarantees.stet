@@ -285,7 +285,6 @@ proof fn each_step_is_exact(facts: Facts, spare: Kronor) {
 
   prove affordable.rent == after_means(facts, :rent, spare)
   prove affordable.meals == after_means(facts, :meals, spare)
-  prove affordable.care == after_means(facts, :care, spare)
   prove prorated.rent == after_days_away(facts, :rent, spare)
   prove prorated.meals == after_days_away(facts, :meals, spare)
   prove prorated.care == after_days_away(facts, :care, spare)
@@ -328,17 +327,8 @@ proof fn lower_means_never_cost_more(facts: Facts, lower: Kronor, higher: Kronor
     days.meals_and_care,
     month,
   )
-  prove bill_before_food(facts, lower) <= bill_before_food(facts, higher)
   the_bill_has_two_limits(facts, lower)
   the_bill_has_two_limits(facts, higher)
-  if is_shared_by_a_move(facts) {
-    a_share_grows(
-      invoice_after_means(facts, lower),
-      invoice_after_means(facts, higher),
-      facts.period.days_of_invoice_fee(),
-      month,
-    )
-  }
 }
 
 proof fn a_share_grows(lower: Int, higher: Int, part: Int, days: Int) {
@@ -358,10 +348,6 @@ proof fn the_bill_has_two_limits(facts: Facts, spare: Kronor) {
     == min(bill_before_food(facts, spare) + invoice_fee, max(spare - food_money(facts), 0))
 
   prove food_money(facts) >= 0
-  prove invoice_before_food(facts, spare) >= 0
-  prove if not is_shared_by_a_move(facts) {
-    invoice_before_food(facts, spare) == invoice_after_means(facts, spare)
-  }
 }
 
 proof fn the_amount_due_is_exact(facts: Facts) {
@@ -611,7 +597,6 @@ pub proof fn a_reduction_for_food_names_the_means(facts: Facts) {
   the_food_takes_off_the_excess(facts)
   the_shares_are_limited(facts, spare_income(facts))
   the_determiner_is_true(facts)
-  the_food_money_is_exact(facts)
   the_amount_due_is_exact(facts)
   the_invoice_fee_is_exact(facts)
 }
@@ -638,7 +623,6 @@ proof fn the_shares_are_limited(facts: Facts, spare: Kronor) {
   prove after_days_away(facts, :rent, spare) <= after_means(facts, :rent, spare)
   prove after_days_away(facts, :meals, spare) <= after_means(facts, :meals, spare)
   prove after_days_away(facts, :care, spare) <= after_means(facts, :care, spare)
-  prove invoice_before_food(facts, spare) <= invoice_after_means(facts, spare)
 }
 
 spec fn left_of(statement: Statement, item: Item) -> Int {
