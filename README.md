@@ -7,10 +7,11 @@ rent, meals and care in one month, and says why. It:
    Spouses get the better of two calculations: the resident's own income, or half of their joint one
 2. lowers the price of care to the ceiling
 3. reduces care, then meals, then rent, until the rest of the income covers the bill
-4. lowers each charge to its days' share, in a month of moving in, moving out or dying
+4. lowers each of those to its days' share, in a month of moving in, moving out or dying
 5. takes the days away off meals and care, apart from any waiting days
 6. reduces care, then meals, then rent again, if the resident would be short of money for food on
-   the days away, or before or after living at the home.
+   the days away, or before or after living at the home
+7. adds any fee for a paper invoice, as far as the resident can spare it.
 
 Municipalities differ in the details, so their decision may differ from this statement.
 [NOTES.md](NOTES.md) lists the choices made here.
@@ -140,6 +141,19 @@ The ceiling determined the fee: the price of care is above it.
 With `--json`, `days` gives those counts as `rent`, `meals_and_care`, `away` and `waiting`, and a
 reduction for part of the month has the reason `part_month`.
 
+### The invoice fee
+
+An `invoice_fee` is listed last among the charges, as "Invoice fee", and is part of the amount due.
+The ceiling doesn't cover it, days away don't lower it, and it never changes what's due for rent,
+meals or care. It's lowered in two cases, so the statement may then be below the invoice:
+
+- It never takes the protected amounts or the food money. What doesn't fit is listed as a reduction.
+- A month that's split by a move bears one fee in all, so each part gets its days' share of what a
+  full month would bear.
+
+With `--json`, its item is `invoice_fee`, and `due` has that name too, even if all of it is waived.
+With a fee of 0, neither the page nor the JSON mentions it.
+
 ### What to enter
 
 Amounts are whole kronor a month, from 0 and of up to 15 digits. Dates are like `2027-04-21`, are
@@ -161,6 +175,7 @@ inclusive, and may lie outside the month. An unknown name is refused.
 | `partner_allowance` | What a partner at home keeps after housing: the minimum amount for someone living alone |
 | `food_allowance` | The part of the minimum amount that's for food, which you left out of `personal_allowance`. Enter it for a whole month, however many days are away. Optional, but without it nothing is protected for food |
 | `waiting_days` | How many of the first days of an absence are still charged for, except in hospital, from 0 to 365. Optional, and otherwise 0 |
+| `invoice_fee` | Among the rates, what the municipality charges a month for a paper invoice, such as 45. Leave it out if the bill doesn't come on paper. Optional, and otherwise 0 |
 
 These are refused too, with the name of a field at fault:
 
@@ -201,7 +216,8 @@ fn main() {
 This prints `13000 kr, of which 2000 kr is for care`.
 
 A period's absences have the type `Absence`, from absences.stet. `statement.days()` gives the days
-that were counted.
+that were counted. `statement.due.invoice_fee` is none if the rates have no such fee, and
+`statement.due.for_invoice()` gives 0 for that.
 
 ## What's proved
 
@@ -215,32 +231,39 @@ guarantees.stet and day_guarantees.stet.
 - The statement gives exactly what a partner at home needs from the resident, on top of their own
   income. If anything is due, the resident can pay both and still keep the protected amounts and
   the food money.
-- For a whole month at the home, the amount due is exactly the cost under the ceiling, or what's
-  left after the protected amounts if that's less. Care is reduced first, and rent last.
+- For a whole month at the home, the amount due is exactly the cost under the ceiling plus any
+  invoice fee, or what's left after the protected amounts if that's less. The invoice fee is reduced
+  first, then care, and rent last.
+- The invoice fee never changes what's due for rent, meals or care, the means that are shown, what's
+  left for care or the food money. With a fee of 0, the statement has no line or amount for it.
+- Unless a move leaves days for another statement, the invoice fee that's due is exactly the fee, or
+  what the other charges, the protected amounts and the food money leave if that's less. With such a
+  move, it's the days' share of what a full month would bear, as far as that leaves the food money.
 - Spouses pay by the cheaper calculation, and having a partner never raises the bill. The statement
   names the calculation that was used, and gives exactly what the other one would cost.
-- The days of rent, of meals and care, away and waiting, and those that get food money, are exactly
-  what going through the month a day at a time gives, by the rules in NOTES.md.
-- Before any reduction for food, each charge is exactly its days' share of the full month's, rounded
-  in the resident's favor.
+- The days of rent, of meals and care, of the invoice fee, away, waiting and elsewhere, and those
+  that get food money, are exactly what going through the month a day at a time gives, by the rules
+  in NOTES.md.
+- Before any reduction for food, each of rent, meals and care is exactly its days' share of the full
+  month's, rounded in the resident's favor.
 - One more day away never costs more, on any date and for either reason. Nor does a higher
   `days_away`.
 - A month that's split in two by a move, with no day charged twice, never costs more than the whole
   month at the home, for the same incomes, rent and rates.
 - Cutting an absence into touching pieces, or reordering the list, changes no amount.
 - The food money is exactly its days' share of the food allowance, rounded up. The bill is reduced
-  for it only as far as it takes to leave that money, with care first and rent last. With no food
-  allowance, or no such days, nothing is reduced for food.
-- The listed charges less the listed reductions equal the amount due. Each of rent, meals and care
-  also adds up by itself.
+  for it only as far as it takes to leave that money, in the same order. With no food allowance, or
+  no such days, nothing is reduced for food.
+- The listed charges less the listed reductions equal the amount due. Each charge also adds up by
+  itself.
 - The listed charges are the prices that were entered. Each listed reduction is exactly what its
   reason took off that charge, is above zero, and appears once, in the order that it was made.
 - The period and each protected amount are given as they were entered. The counted incomes, what a
   partner at home lacks, and what's left for the bill and for care are exact.
 - If no day of meals and care is charged, the price is named if rent is due at its days' share of
-  the full price, and otherwise the means. In any other month, the means are named if anything was
-  reduced for them or for food. Otherwise the ceiling is named if the price of care is above it, and
-  otherwise the price.
+  the full price, along with all or none of the invoice fee's share, and otherwise the means. In any
+  other month, the means are named if anything was reduced for them or for food. Otherwise the
+  ceiling is named if the price of care is above it, and otherwise the price.
 
 These hold for the command, and are stated in src/care-fee/main.stet.
 
