@@ -1,0 +1,49 @@
+# Reviews
+
+## 2027-01-08, after the invoice fee (bed3364)
+
+**No bug was found.** One sentence in README.md promised too much: see 1 below.
+
+### What was tried
+- The ticket's eight cases and the two in examples/, through the built command.
+- 30 000 random households, against a separate model that was written from NOTES.md and goes a day
+  at a time. They had moves, deaths, touching and open absences, leap years, couples and 15-digit
+  amounts. All 21 830 statements agreed and their pages added up, and the other 8 170 were rightly
+  refused.
+- Odd input: decimals, repeated and misspelled names, nulls, impossible dates, the years 0 and 9999,
+  a byte order mark, UTF-16, deep nesting, input cut short or given twice, and the command's own
+  output. Also a link, a pipe, a folder and a full disk. 500 000 shuffled absences took 0.6 s.
+- The library, from another project. 2 180 saved statements read back to the same page, and none
+  panicked with a field changed or removed.
+
+### For the owner to decide
+These all follow NOTES.md, but could hurt or mislead someone. They use the ticket's rent and rates,
+in April 2027, for a single resident with an invoice fee of 45.
+
+1. **Should a move between homes allow for the other home's bill?** Move out on 10 April with the
+   room cleared on 30 April, and into the next home on 11 April. With an income of 15 000, the two
+   statements are for 7 945 and 6 733. That leaves 322 of a personal allowance of 4 900, and neither
+   warns of it. Entering the 20 days' double rent, 4 534, as the new home's `former_home_cost` still
+   leaves only 3 345. With an income of 25 000, the invoice fees are 45 and 30, though README.md
+   said that such a month bears one fee in all.
+2. **Should the invoice fee be waived?** This is open question 1 in NOTES.md. An income of 18 000
+   pays none of it at the home all month, but all 45 with one day away. An income of 18 605 pays all
+   45 at the home, but none with three waiting days, since it goes to the food money. If the
+   municipality always charges it, the statement is 45 below the invoice, which is the mismatch that
+   the ticket set out to end.
+3. **Should any month of moving bear only a share of it?** This is open question 2. Moving in on
+   21 April bears 15, even from one's own home, with no other statement to bear the rest. With an
+   income of 18 000, all 45 is listed as "beyond your means", though the bill of 4 366 leaves 7 134
+   after the allowance and the food money.
+4. **Should the invoice fee have a say in what "determined the fee"?** An income of 18 560 pays
+   13 660 with or without it, with care at the ceiling, but is told the means with it and the
+   ceiling without. After moving out in March, with the room cleared on 10 April, incomes of 18 000,
+   18 580 and 18 605 pay the same rent, and are told the price, the means and the price.
+5. **Should a `days_away` be accepted along with `waiting_days`?** The waiting days are then
+   ignored, and the page doesn't say so. With an income of 25 000 and no invoice fee, five days away
+   give 12 516 as `days_away`, but 13 202 as an `other` absence.
+6. **Should the page say when no `food_allowance` was entered?** With an income of 11 700 and no
+   invoice fee, a month away costs 4 400 with it. Without it, it costs 6 800, which leaves nothing
+   for food.
+7. **Should a saved statement be checked further?** One that was edited to charge 3 100 for care,
+   with its sums put right, reads back and still says that the ceiling determined the fee.
