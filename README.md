@@ -148,8 +148,9 @@ The ceiling doesn't cover it, days away don't lower it, and it never changes wha
 meals or care. It's lowered in two cases, so the statement may then be below the invoice:
 
 - It never takes the protected amounts or the food money. What doesn't fit is listed as a reduction.
-- A month that's split by a move bears one fee in all, so each part gets its days' share of what a
-  full month would bear.
+- In a month of moving in or out, it's the days' share of what a full month would bear. The days
+  start at `moved_in`, and after moving out they end with the rent. So if two homes charge rent for
+  the same days, their shares can add up to more than one fee.
 
 With `--json`, its item is `invoice_fee`, and `due` has that name too, even if all of it is waived.
 With a fee of 0, neither the page nor the JSON mentions it.
@@ -224,54 +225,72 @@ that were counted. `statement.due.invoice_fee` is none if the rates have no such
 These hold for the `Statement` that `fee.calculate` returns, whatever the facts. Most are stated in
 guarantees.stet and day_guarantees.stet.
 
+What's protected is proved for one statement at a time. If a resident moves between homes and pays
+rent to both for some days, the two bills together can take the protected amounts.
+
+**What's protected**
+
 - The care fee is never negative, and never above its price, the ceiling, or the income that's left
   after the protected amounts, rent and meals.
-- Either nothing is due, or the resident keeps the allowance, the other protected costs and the food
-  money, and the couple's income still covers what a partner at home needs as well.
+- If anything is due, the resident still keeps the allowance, the other protected costs and the food
+  money, even after giving a partner at home what they need.
 - The statement gives exactly what a partner at home needs from the resident, on top of their own
-  income. If anything is due, the resident can pay both and still keep the protected amounts and
-  the food money.
-- For a whole month at the home, the amount due is exactly the cost under the ceiling plus any
-  invoice fee, or what's left after the protected amounts if that's less. The invoice fee is reduced
-  first, then care, and rent last.
-- The invoice fee never changes what's due for rent, meals or care, the means that are shown, what's
-  left for care or the food money. With a fee of 0, the statement has no line or amount for it.
-- Unless a move leaves days for another statement, the invoice fee that's due is exactly the fee, or
-  what the other charges, the protected amounts and the food money leave if that's less. With such a
-  move, it's the days' share of what a full month would bear, as far as that leaves the food money.
+  income.
 - Spouses pay by the cheaper calculation, and having a partner never raises the bill. The statement
   names the calculation that was used, and gives exactly what the other one would cost.
-- The days of rent, of meals and care, of the invoice fee, away, waiting and elsewhere, and those
-  that get food money, are exactly what going through the month a day at a time gives, by the rules
-  in NOTES.md.
-- Before any reduction for food, each of rent, meals and care is exactly its days' share of the full
-  month's, rounded in the resident's favor.
-- One more day away never costs more, on any date and for either reason. Nor does a higher
-  `days_away`.
-- A month that's split in two by a move, with no day charged twice, never costs more than the whole
-  month at the home, for the same incomes, rent and rates.
-- Cutting an absence into touching pieces, or reordering the list, changes no amount.
+
+**The amount due**
+
+- For a whole month at the home, it's exactly rent, meals, care up to the ceiling and any invoice
+  fee, or what's left after the protected amounts if that's less. The invoice fee is reduced first,
+  then care, then meals, and rent last.
+- In any other month, each of rent, meals and care is exactly its days' share of what a whole month
+  would cost, rounded in the resident's favor, before any reduction for food.
 - The food money is exactly its days' share of the food allowance, rounded up. The bill is reduced
   for it only as far as it takes to leave that money, in the same order. With no food allowance, or
   no such days, nothing is reduced for food.
+
+**The days**
+
+- Every count of days, whether for a charge, for waiting or for food money, is exactly what going
+  through the month a day at a time gives, by the rules in NOTES.md.
+- Adding a day to the absences never costs more, on any date and for either reason. Nor does a
+  higher `days_away`.
+- Cutting an absence into touching pieces, or reordering the list, changes no amount.
+- If a resident moves, and the old rent ends before the new one starts, the two bills never come to
+  more than a whole month at one home, for the same incomes, rent and rates.
+
+**The invoice fee**
+
+- It never changes what's due for rent, meals or care, the means that are shown, what's left for
+  care or the food money. With a fee of 0, the statement has no line or amount for it.
+- It's due in full, or as far as the other charges, the protected amounts and the food money leave
+  enough. The exception is a month of moving in after its first day, or of moving out with the rent
+  ending before its last. That bears its days' share of what a full month would, as far as that
+  leaves the food money.
+
+**What the statement says**
+
 - The listed charges less the listed reductions equal the amount due. Each charge also adds up by
   itself.
 - The listed charges are the prices that were entered. Each listed reduction is exactly what its
   reason took off that charge, is above zero, and appears once, in the order that it was made.
 - The period and each protected amount are given as they were entered. The counted incomes, what a
   partner at home lacks, and what's left for the bill and for care are exact.
-- If no day of meals and care is charged, the price is named if rent is due at its days' share of
-  the full price, along with all or none of the invoice fee's share, and otherwise the means. In any
-  other month, the means are named if anything was reduced for them or for food. Otherwise the
-  ceiling is named if the price of care is above it, and otherwise the price.
+- The means are said to determine the fee if any charge was reduced for them or for food, even just
+  the invoice fee. Otherwise the ceiling is named if the price of care is above it, and otherwise
+  the price.
+- A month with no day of meals and care differs. The means are named if they or the food money
+  lowered the rent for its days, or took some of the invoice fee for its days but not all.
+  Otherwise the price is named.
 
 These hold for the command, and are stated in src/care-fee/main.stet.
 
 - It never panics, as long as the input fits in memory.
 - Each exit code is given exactly when its step fails: 2 for reading the options or the input, 1 for
   reading the facts from that input, and 3 for writing. 0 means that the output was written.
-- Unless it's asked for help, all that it prints is one statement for the facts that it read, as
-  JSON with `--json` and otherwise in words.
+- Unless it's asked for help, all that it prints on standard output is one statement for the facts
+  that it read, as JSON with `--json` and otherwise in words.
 
 The proofs say that the code follows the rules in NOTES.md, and not that a municipality does.
 Nothing has been compared with real decisions. The length of a month and the order of the days come
