@@ -47,3 +47,46 @@ in April 2027, for a single resident with an invoice fee of 45.
    for food.
 7. **Should a saved statement be checked further?** One that was edited to charge 3 100 for care,
    with its sums put right, reads back and still says that the ceiling determined the fee.
+
+## 2027-01-08, a second look (8ac9e83)
+
+**No bug was found.** This review looked where the one above didn't, and left README.md unchecked.
+
+### What was tried
+- The command as it was built at the end of four earlier tickets, against today's, with 2 000
+  households each. Every charge, reduction and amount due was the same.
+- 1 200 statements that those builds saved, read by today's library. All were read, apart from 69
+  from the oldest build: see 12 below.
+- Changing one fact at a time in 5 000 households. A higher income, a lower allowance and more
+  waiting days never lowered the bill, and marrying never raised it. A higher price or a later death
+  can lower it a little, as with the invoice fee in 11 below, or a day's more food money.
+- About 70 near misses in the facts, such as `25.000`, `"25 000"`, `27-04-21`, a date with a time,
+  `{"in_care": false}` and a name repeated with an escape. None was misread.
+- Odd options, Swedish and Latin-1 file names, a slow pipe, and closed input and output.
+- Editing valid `Facts` into invalid ones from another project, which panics at the edit. A run of
+  800 one-day absences with 365 waiting days took 0.1 s.
+
+### For the owner to decide
+These follow NOTES.md too, and use the same rent, rates and month. There's no invoice fee but in 11.
+
+8. **Should both homes charge for the day of a move?** Someone who moves on 10 April would naturally
+   enter it as one home's `moved_out` and the other's `moved_in`. Care is then 886 and 1 862, which
+   is 88 above the ceiling, and the bills come to 14 114 where a whole month is 13 660. With an
+   income of 15 000, they leave 4 564 of the allowance of 4 900. README.md doesn't say which home
+   should get that day.
+9. **Should anything be set aside for a cohabitant who's also in care?** With incomes of 17 000 and
+   1 000, the bills are 12 100 and 0. The two keep 5 900, against allowances of 9 800, and the first
+   page doesn't mention the partner. One at home is protected, and spouses may halve their income.
+10. **Which income should be entered for the month after a death?** README.md doesn't say. After a
+    death on 25 March, with the room cleared on 8 April, the former income of 17 000 gives 1 813. If
+    the pension has stopped and 0 is entered, all the rent is waived as "beyond your means".
+11. **Should meals that aren't charged use up the means for the invoice fee?** This adds to 3 above.
+    After moving out in March, with the room cleared on 20 April, an income of 18 605 and a fee of
+    45, 4 563 is due. With meals priced 100 higher, it falls to 4 533, though no meal is charged.
+12. **Must the oldest saved statements be readable?** One with a partner at home that was saved
+    before c686e60 is refused, with `"means.partner_at_home.own_income": is needed`. The fields that
+    were added later may be left out.
+13. **Should the page say when the protected amounts aren't covered?** With an income of 5 500 and a
+    month away, it says "A further 2 400 kr is protected for food", though only 600 is left. With an
+    income of 9 000 and a spouse at home who has 2 000 and pays 6 200 for housing, it shows 11 500
+    as "Set aside for your partner". Nothing is due in either case, but neither says what's lacking.
