@@ -307,6 +307,39 @@ test "the price's sentence has the invoice fee in the month after a death too" {
     .ends_with("The price determined the fee: only the rent and the invoice fee are due.\n")
 }
 
+// Checks the amount due, and all that follows the sentence on what determined the fee.
+fn expect_due_and_ending(page: Str, amount_due: Int, ending: List<Text>) {
+  expect printed_total(page, "Amount due") == amount_due
+
+  lines = page.lines()
+  at = lines.find_where(line => line.contains("determined the fee")) else panic("it's there")
+  expect lines[at + 1..].join("\n") == ending.join("\n")
+}
+
+fn rent_warning(days: Int) -> Text {
+  "Days of rent after moving out: {days}. "
+    + "This statement doesn't allow for another home's bill for those days."
+}
+
+test "the page warns of the month's days of rent after moving out" {
+  (moved_out, room_cleared, income, amount_due, days) =
+    each((on(10), on(30), 15_000, 7900, 20), (on(25, of_month: 3), on(8), 25_000, 1813, 8))
+
+  page = text_during(Period { month: on(1).year_month(), moved_out, room_cleared }, income)
+  expect_due_and_ending(page, amount_due, [rent_warning(days)])
+}
+
+test "there's no warning of rent after a death, or if none of the month's is after moving out" {
+  april = on(1).year_month()
+  (period, income, amount_due) = each(
+    (Period { month: april, died: on(10), room_cleared: on(30) }, 15_000, 7900),
+    (Period { month: april, moved_out: on(10) }, 15_000, 3366),
+    (Period { month: april, moved_out: on(30), room_cleared: on(8, of_month: 5) }, 25_000, 13_660),
+  )
+
+  expect_due_and_ending(text_during(period, income), amount_due, [])
+}
+
 test "the amount that's set aside for a partner at home is explained" {
   partner = Partner {
     relation: :cohabiting,
