@@ -593,6 +593,20 @@ fn expected_ending(statement: Statement) -> List<Text> {
   lines
 }
 
+fn expected_warnings(facts: Facts) -> List<Text> {
+  var lines = List<Text>(), days_after_move = 0
+  period = facts.period
+  if period.moved_out is some(moved_out) {
+    for day in 1..=period.month.last_day().day {
+      date = Date.of(period.month.year, period.month.month, day) else panic("it's a date")
+      if moved_out < date <= (period.room_cleared else moved_out) { days_after_move += 1 }
+    }
+  }
+
+  if days_after_move > 0 { lines.push(rent_warning(days_after_move)) }
+  lines
+}
+
 // Puts " | " in place of the padding between a name and its amount.
 fn without_padding(line: Str) -> Text {
   indent = if line.starts_with("  ") { "  " } else { "" }
@@ -607,7 +621,7 @@ fn expect_a_true_page(facts: Facts) {
     expected_bill(facts, statement).join("\n"),
     expected_means(facts, statement).join("\n"),
     expected_partner(facts, statement).join("\n"),
-    expected_ending(statement).join("\n"),
+    (expected_ending(statement) + expected_warnings(facts)).join("\n"),
   ]
 
   page = render(statement)
@@ -654,8 +668,12 @@ test "the whole page is true for ordinary households" {
 }
 
 test "the whole page is true for ordinary stays and absences" {
-  (moved_out, died, room_cleared) =
-    each<(Date?, Date?, Date?)>((none, none, none), (on(20), none, none), (none, on(21), on(27)))
+  (moved_out, died, room_cleared) = each<(Date?, Date?, Date?)>(
+    (none, none, none),
+    (on(20), none, none),
+    (on(20), none, on(26)),
+    (none, on(21), on(27)),
+  )
 
   period = Period {
     month: on(1).year_month(),

@@ -5,6 +5,7 @@ import random
 import time { Date, YearMonth }
 import fee/absences { Absence, AwayFor }
 import fee/facts { Days, Facts, Period, Rates, Resident }
+import fee/wording
 
 // Days are numbered from the first of the month, which is day 0.
 const diary_start = -12
@@ -136,6 +137,18 @@ test "the days and the food money are those of a walk through the diary" (story:
   statement = story.statement(story.joined(story.diary()))
   expect statement.days() == Days { rent, meals_and_care, away, waiting }
   expect statement.protected_for_food == (2400 * food).ceil_div(story.length())
+}
+
+// The harm: another home may charge for the same days, and the page doesn't say so.
+test "the page warns of just the days of rent that follow a move" (story: Story) {
+  var days = 0
+  for day in 0..story.length() {
+    if story.ending == :moves_out and story.last_there() < day <= story.last_of_rent() { days += 1 }
+  }
+
+  page = wording.render(story.statement(story.joined(story.diary())))
+  expect page.contains("after moving out") == (days > 0)
+  expect days == 0 or page.contains("\nDays of rent after moving out: {days}. ")
 }
 
 test "one more day away never costs more" (story: Story) {
