@@ -27,6 +27,9 @@
 10. Cutting an absence into touching pieces, or reordering the list, changes no amount.
 11. Without an invoice fee, every amount is as it was before there could be one.
 12. The invoice fee never changes what I pay for rent, meals or care.
+13. If any of the month's days of rent is after I moved out, the page always says so, whatever is
+    due, and never otherwise.
+14. No warning changes an amount, or what determined the fee.
 
 ## Other rules
 - The invoice fee is reduced first, then care, then meals, then rent, each as far as zero.

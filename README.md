@@ -155,6 +155,14 @@ meals or care. It's lowered in two cases, so the statement may then be below the
 With `--json`, its item is `invoice_fee`, and `due` has that name too, even if all of it is waived.
 With a fee of 0, neither the page nor the JSON mentions it.
 
+### Warnings
+
+The page ends with a line for each of these that applies, in this order. None changes an amount.
+
+- **Rent after moving out.** One statement can't know another home's bill for the same days, and the
+  two together can take the protected amounts. So the page gives the number of the month's days of
+  rent after `moved_out`, whatever is due. Days after a death don't count.
+
 ### What to enter
 
 Amounts are whole kronor a month, from 0 and of up to 15 digits. Dates are like `2027-04-21`, are

@@ -132,6 +132,11 @@ pub fn Period.days_living_there(self) -> Int {
   days_within(@month, @moved_in, @moved_out else @died)
 }
 
+// Another home may charge for these days too. The days after a death aren't among them.
+pub fn Period.days_of_rent_after_moving_out(self) -> Int {
+  if @moved_out is none { 0 } else { @days_of_rent() - @days_living_there() }
+}
+
 // The month's days before moving in or after moving out.
 pub fn Period.days_elsewhere(self) -> Int { @days() - days_within(@month, @moved_in, @moved_out) }
 

@@ -35,6 +35,18 @@ pub fn render(statement: Statement) -> Text {
     text.add("{other_calculation(calculation)}, the amount due would be {kronor(amount)}.\n")
   }
 
+  text + warnings(statement)
+}
+
+// What the figures leave uncovered, with a line for each.
+fn warnings(statement: Statement) -> Text {
+  var text = ""
+  days = statement.period.days_of_rent_after_moving_out()
+  if days > 0 {
+    text.add("Days of rent after moving out: {days}. ")
+    text.add("This statement doesn't allow for another home's bill for those days.\n")
+  }
+
   text
 }
 
