@@ -340,6 +340,43 @@ test "there's no warning of rent after a death, or if none of the month's is aft
   expect_due_and_ending(text_during(period, income), amount_due, [])
 }
 
+fn income_warning(amount: Int) -> Text {
+  "The income that's counted is {plus(amount)} too little to cover what's protected."
+}
+
+fn text_for_april_away(income: Kronor) -> Text {
+  period = Period { month: on(1).year_month(), days_away: 30 }
+  text_for(Facts { ..with_food(income, days_away: 0, food_allowance: 2400), period })
+}
+
+test "the page says by how much the income is too little, food money included" {
+  expect_due_and_ending(text_for_april_away(5500), 0, [income_warning(1800)])
+  expect_due_and_ending(text_for_april_away(7299), 0, [income_warning(1)])
+  expect_due_and_ending(text_for_april_away(7300), 0, [])
+  expect text_for_april_away(5500).contains("A further 2 400 kr is protected for food")
+}
+
+test "what a couple lacks is taken from the income that's shown, and follows the other amount" {
+  (spouse_income, lives, other, lacking) = each(
+    (2000, Residence.at_home(Home { housing_cost: 6200 }), "half of your joint income", 7400),
+    (0, Residence.in_care, "your own income", 400),
+  )
+
+  facts = with_food(9000, days_away: 0, food_allowance: 2400)
+  page = text_for(Facts {
+    ..facts,
+    period: Period { month: on(1).year_month() },
+    partner: Partner { relation: :married, income: spouse_income, lives },
+    rates: Rates { ..facts.rates, waiting_days: 3 },
+  })
+
+  by_other = if lives == :in_care { "4 100 kr" } else { "0 kr" }
+  expect_due_and_ending(page, 0, [
+    "With {other} counted, the amount due would be {by_other}.",
+    income_warning(lacking),
+  ])
+}
+
 test "the amount that's set aside for a partner at home is explained" {
   partner = Partner {
     relation: :cohabiting,
