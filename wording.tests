@@ -630,7 +630,7 @@ fn expected_ending(statement: Statement) -> List<Text> {
   lines
 }
 
-fn expected_warnings(facts: Facts) -> List<Text> {
+fn expected_warnings(facts: Facts, statement: Statement) -> List<Text> {
   var lines = List<Text>(), days_after_move = 0
   period = facts.period
   if period.moved_out is some(moved_out) {
@@ -641,6 +641,14 @@ fn expected_warnings(facts: Facts) -> List<Text> {
   }
 
   if days_after_move > 0 { lines.push(rent_warning(days_after_move)) }
+
+  protected = facts.rates.personal_allowance
+    + facts.resident.former_home_cost
+    + facts.resident.extra_costs
+    + statement.means.partner_support()
+    + statement.protected_for_food
+  income = statement.means.income
+  if protected > income { lines.push(income_warning(protected - income)) }
   lines
 }
 
@@ -658,7 +666,7 @@ fn expect_a_true_page(facts: Facts) {
     expected_bill(facts, statement).join("\n"),
     expected_means(facts, statement).join("\n"),
     expected_partner(facts, statement).join("\n"),
-    (expected_ending(statement) + expected_warnings(facts)).join("\n"),
+    (expected_ending(statement) + expected_warnings(facts, statement)).join("\n"),
   ]
 
   page = render(statement)
@@ -772,6 +780,43 @@ test "an ordinary couple who follow the page both have enough" {
       partner,
       rates,
     })
+  }
+}
+
+// The harm: a household is short and isn't told, or is told so and billed all the same. This goes
+// by the incomes that they really have.
+fn expect_to_have_enough_or_be_told(facts: Facts) {
+  page = text_for(facts)
+  paid = printed_total(page, "Amount due") else panic("it's there")
+  handed_over = printed_total(page, "Needed from your income") else 0
+
+  resident = facts.resident
+  needs = facts.rates.personal_allowance + resident.former_home_cost + resident.extra_costs
+  left = resident.income - paid - handed_over - needs - fee.calculate(facts).protected_for_food
+  if page.contains("too little") {
+    expect paid == 0
+    expect left < 0 or page.contains("  Half of your joint income ")
+  } else {
+    expect left >= 0
+  }
+}
+
+test "a household has enough, or is told that it doesn't and pays nothing" (facts: Facts) {
+  expect_to_have_enough_or_be_told(facts)
+}
+
+test "an ordinary household has enough, or is told that it doesn't and pays nothing" {
+  partner = Partner {
+    relation: each(Relation.all),
+    income: each(0, 2000, 13_500, 30_000),
+    lives: each(Residence.at_home(Home { housing_cost: 6200 }), Residence.in_care),
+  }
+
+  days_away = each(0, 14, 31)
+  for hundreds in 45..=210 by 2 {
+    alone = with_food(hundreds * 100, days_away, food_allowance: 2400)
+    expect_to_have_enough_or_be_told(alone)
+    expect_to_have_enough_or_be_told(Facts { ..alone, partner })
   }
 }
 
