@@ -29,7 +29,9 @@
 12. The invoice fee never changes what I pay for rent, meals or care.
 13. If any of the month's days of rent is after I moved out, the page always says so, whatever is
     due, and never otherwise.
-14. No warning changes an amount, or what determined the fee.
+14. I'm told that my income is too little exactly when it doesn't cover what's protected, and by how
+    much. Nothing is due then.
+15. No warning changes an amount, or what determined the fee.
 
 ## Other rules
 - The invoice fee is reduced first, then care, then meals, then rent, each as far as zero.

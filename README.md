@@ -162,6 +162,9 @@ The page ends with a line for each of these that applies, in this order. None ch
 - **Rent after moving out.** One statement can't know another home's bill for the same days, and the
   two together can take the protected amounts. So the page gives the number of the month's days of
   rent after `moved_out`, whatever is due. Days after a death don't count.
+- **Too little income.** If the protected amounts in "Your means", with what's set aside there for a
+  partner, and the food money come to more than the income shown there, the page gives the
+  difference. Nothing is due then.
 
 ### What to enter
 

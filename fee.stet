@@ -38,6 +38,11 @@ pub Statement is Json { counted_days as "days" }
 // A statement that was saved without its days has no dates either, so its period gives them.
 pub fn Statement.days(self) -> Days { @counted_days else @period.count_days(waiting_days: 0) }
 
+// What the income that's counted lacks to cover the protected amounts and the food money.
+pub fn Statement.income_shortfall(self) -> Int {
+  max(@means.protected() + @protected_for_food - @means.income, 0)
+}
+
 // The charges as they stand after each step.
 data Steps {
   prices: Charges,

@@ -47,6 +47,12 @@ fn warnings(statement: Statement) -> Text {
     text.add("This statement doesn't allow for another home's bill for those days.\n")
   }
 
+  shortfall = statement.income_shortfall()
+  if shortfall > 0 {
+    text.add("The income that's counted is {kronor(shortfall)} too little ")
+    text.add("to cover what's protected.\n")
+  }
+
   text
 }
 

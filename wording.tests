@@ -55,10 +55,13 @@ test "the price and the ceiling are named when they determine the fee" {
 }
 
 test "the price has a sentence of its own in a month wholly away, even if the rent is zero" {
-  (income, rent) = each((17_000, 7000), (40_000, 7000), (0, 0))
+  (income, rent, warning) =
+    each((17_000, 7000, ""), (40_000, 7000, ""), (0, 0, "{income_warning(5000)}\n"))
+
   period = Period { month, days_away: 31 }
+  sentence = "The price determined the fee: you were away all month, so only the rent is due."
   expect text_for(Facts { ..single(0), period, resident: Resident { income, rent } })
-    .ends_with("The price determined the fee: you were away all month, so only the rent is due.\n")
+    .ends_with("{sentence}\n{warning}")
 }
 
 test "the price's sentence doesn't call a resident away who didn't live there all month" {
