@@ -380,6 +380,32 @@ test "what a couple lacks is taken from the income that's shown, and follows the
   ])
 }
 
+const waiting_warning =
+  "No waiting days were charged, since the days away were entered without dates."
+
+test "the page says that a plain days_away has no waiting days, if the rates have some" {
+  april = on(1).year_month()
+  period = Period { month: april, days_away: 5 }
+  expect_due_and_ending(text_during(period), 12_516, [waiting_warning])
+
+  no_waiting = Facts { ..with_food(25_000, days_away: 0, food_allowance: 2400), period }
+  expect_due_and_ending(text_for(no_waiting), 12_516, [])
+  expect_due_and_ending(text_with(Absence { from: on(5), to: on(9), reason: :other }), 13_202, [])
+}
+
+test "all three warnings end the page, in order" {
+  period = Period {
+    month: on(1).year_month(),
+    days_away: 5,
+    moved_out: on(10),
+    room_cleared: on(30),
+  }
+
+  page = text_during(period, income: 5500)
+  expect page.contains("A further 2 000 kr is protected for food")
+  expect_due_and_ending(page, 0, [rent_warning(20), income_warning(1400), waiting_warning])
+}
+
 test "the amount that's set aside for a partner at home is explained" {
   partner = Partner {
     relation: :cohabiting,

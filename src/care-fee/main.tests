@@ -143,6 +143,25 @@ test "--json gives the dates, the days and the reductions for a part month" with
   })
 }
 
+fn with_waiting_days(away: Str, waiting_days: Int) -> Text {
+  valid.replace(`02"`, `04", ` + away).replace("7300", "7300, \"waiting_days\": {waiting_days}")
+}
+
+test "--json says whether waiting days were ignored, and reads back to the page" with scenarios {
+  (away, waiting_days, is_ignored) = each(
+    (`"days_away": 5`, 3, true),
+    (`"days_away": 5`, 0, false),
+    (`"absences": [{"from": "2027-04-05", "to": "2027-04-09", "reason": "other"}]`, 3, false),
+  )
+
+  with_tool(() => {
+    input = with_waiting_days(away, waiting_days)
+    saved = run_command("--json", input).stdout
+    expect json.parse(saved).at("waiting_days_ignored").bool() == is_ignored
+    expect wording.render(json.decode_strict<fee.Statement>(saved)) == run_command("", input).stdout
+  })
+}
+
 fn with_invoice_fee(amount: Str) -> Text {
   valid.replace("18000", "25000").replace("7300", "7300, \"invoice_fee\": {amount}")
 }
