@@ -678,6 +678,7 @@ fn expected_warnings(facts: Facts, statement: Statement) -> List<Text> {
     + statement.protected_for_food
   income = statement.means.income
   if protected > income { lines.push(income_warning(protected - income)) }
+  if period.days_away > 0 and facts.rates.waiting_days > 0 { lines.push(waiting_warning) }
   lines
 }
 
@@ -846,6 +847,18 @@ test "an ordinary household has enough, or is told that it doesn't and pays noth
     alone = with_food(hundreds * 100, days_away, food_allowance: 2400)
     expect_to_have_enough_or_be_told(alone)
     expect_to_have_enough_or_be_told(Facts { ..alone, partner })
+  }
+}
+
+// The harm: the invoice charges for waiting days that the statement left out without a word.
+test "a visit without dates is warned of if its dates would give waiting days" (facts: Facts) {
+  april = on(1).year_month()
+  for days_away in 1..=30 {
+    visit = Absence { from: on(1), to: on(days_away), reason: :other }
+    dated = text_for(Facts { ..facts, period: Period { month: april, absences: [visit] } })
+    undated = text_for(Facts { ..facts, period: Period { month: april, days_away } })
+    expect undated.contains(waiting_warning) == dated.contains("Waiting days among them")
+    expect not dated.contains(waiting_warning)
   }
 }
 
