@@ -31,7 +31,8 @@
     due, and never otherwise.
 14. I'm told that my income is too little exactly when it doesn't cover what's protected, and by how
     much. Nothing is due then.
-15. No warning changes an amount, or what determined the fee.
+15. If my waiting days are ignored, the page always says so, and never otherwise.
+16. No warning changes an amount, or what determined the fee.
 
 ## Other rules
 - The invoice fee is reduced first, then care, then meals, then rent, each as far as zero.

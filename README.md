@@ -165,6 +165,9 @@ The page ends with a line for each of these that applies, in this order. None ch
 - **Too little income.** If the protected amounts in "Your means", with what's set aside there for a
   partner, and the food money come to more than the income shown there, the page gives the
   difference. Nothing is due then.
+- **Waiting days that weren't charged.** If `days_away` and `waiting_days` are both above zero, the
+  page says that no waiting days were charged. Enter the days as `absences` to have them counted.
+  With `--json`, `waiting_days_ignored` is true just then, and otherwise false.
 
 ### What to enter
 
@@ -320,8 +323,8 @@ The proofs leave out how text becomes `Facts`, and how a `Statement` becomes tex
   both have to be left with enough, food money included. If only rent is charged, the sentence on
   what determined the fee has to agree with the amount due.
 - **The JSON.** One whole statement is compared with one that was worked out by hand, and generated
-  statements have to read back the same. One without `protected_for_food` is read as having 0, and
-  one without `days` gets them from its period.
+  statements have to read back the same. One without `protected_for_food` is read as having 0, one
+  without `days` gets them from its period, and a missing `waiting_days_ignored` is read as false.
 - **The messages.** Tests check the words of the usual errors. A script also runs the built command
   with the largest amounts, 100 000 absences, a closed pipe and, where the system has /dev/full, a
   full disk.

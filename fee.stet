@@ -28,6 +28,9 @@ pub type Statement {
   pub readonly due_by_other_calculation: Int?,  // None unless a couple had a choice.
   pub readonly protected_for_food: Kronor = 0,  // Older statements leave it out.
   counted_days: Days? = none,                   // They leave this out too, so read it with `days`.
+
+  // The rates have waiting days, but a plain `days_away` gets none. Older statements leave it out.
+  pub readonly waiting_days_ignored: Bool = false,
 }
   claim @charges.sum(line => line.amount) - @reductions.sum(line => line.amount) == @amount_due
   claim @amount_due == @due.rent + @due.meals + @due.care + (@due.invoice_fee else 0)
@@ -73,6 +76,7 @@ pub fn calculate(facts: Facts) -> Statement {
     due_by_other_calculation: other.map(assessed => reduce(facts, assessed).due.total()),
     protected_for_food: facts.food_money(),
     counted_days: facts.count_days(),
+    waiting_days_ignored: facts.period.days_away > 0 and facts.rates.waiting_days > 0,
   }
 }
 

@@ -53,6 +53,10 @@ fn warnings(statement: Statement) -> Text {
     text.add("to cover what's protected.\n")
   }
 
+  if statement.waiting_days_ignored {
+    text.add("No waiting days were charged, since the days away were entered without dates.\n")
+  }
+
   text
 }
 

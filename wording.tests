@@ -253,9 +253,10 @@ test "the heading counts the waiting days as away, and the closing sentences giv
     """)
 }
 
-test "days in hospital give the same page as a plain days_away" {
+test "days in hospital give the same page as a plain days_away, without its warning" {
   text = text_with(Absence { from: on(5), to: on(14), reason: :hospital })
-  expect text == text_during(Period { month: on(1).year_month(), days_away: 10 })
+  expect "{text}{waiting_warning}\n"
+    == text_during(Period { month: on(1).year_month(), days_away: 10 })
   expect not text.contains("Days charged")
 }
 
@@ -301,7 +302,7 @@ test "in a month wholly away, the price's sentence has the invoice fee only if i
 
   text = text_during(Period { month: on(1).year_month(), days_away: 30 }, income, invoice_fee: 45)
   expect printed_total(text, "Amount due") == amount_due
-  expect text.ends_with("\n{sentence}\n")
+  expect text.ends_with("\n{sentence}\n{waiting_warning}\n")
 }
 
 test "the price's sentence has the invoice fee in the month after a death too" {

@@ -92,7 +92,8 @@ test "--json gives each amount its own name" with scenarios {
         "available_for_care": 0,
         "due_by_other_calculation": 7900,
         "protected_for_food": 0,
-        "days": \{"rent": 28, "meals_and_care": 21, "away": 7, "waiting": 0}
+        "days": \{"rent": 28, "meals_and_care": 21, "away": 7, "waiting": 0},
+        "waiting_days_ignored": false
       }
       """)
   })
@@ -160,6 +161,16 @@ test "--json says whether waiting days were ignored, and reads back to the page"
     expect json.parse(saved).at("waiting_days_ignored").bool() == is_ignored
     expect wording.render(json.decode_strict<fee.Statement>(saved)) == run_command("", input).stdout
   })
+}
+
+test "a statement that was saved without waiting_days_ignored reads back as false" {
+  statement = fee.calculate(facts.from_json(with_waiting_days(`"days_away": 5`, 3)))
+  saved = json.encode(statement).replace(`,"waiting_days_ignored":true`, "")
+  expect not saved.contains("ignored")
+
+  read_back = json.decode_strict<fee.Statement>(saved)
+  expect not read_back.waiting_days_ignored
+  expect read_back.amount_due == statement.amount_due
 }
 
 fn with_invoice_fee(amount: Str) -> Text {
