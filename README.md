@@ -176,8 +176,8 @@ inclusive, and may lie outside the month. An unknown name is refused.
 
 | Name | What to enter |
 |-|-|
-| `moved_in` | The first day living at the care home. Optional |
-| `moved_out` or `died` | The last day living there. Optional |
+| `moved_in` | The first day living at the care home. The day of a move between homes belongs to the new home. Optional |
+| `moved_out` or `died` | The last day living there. In a move between homes, the old home's `moved_out` is the day before the move, or that day is charged twice. Optional |
 | `room_cleared` | The last day of rent. Optional, and otherwise the last day living there |
 | `absences` | A list, in any order, of whole days away: `from`, `to`, and a `reason` of `"hospital"` or `"other"`. Leave out `to` if one hasn't ended. Give the real start, even in an earlier month, and any earlier absence that it follows without a break. Optional |
 | `days_away` | In place of `absences`, the number of whole days away in that month. These have no waiting days. Optional |

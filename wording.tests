@@ -407,6 +407,19 @@ test "all three warnings end the page, in order" {
   expect_due_and_ending(page, 0, [rent_warning(20), income_warning(1400), waiting_warning])
 }
 
+test "with the day of a move given to the new home, the two bills come to one month's" {
+  april = on(1).year_month()
+  (old_home, new_home) =
+    (Period { month: april, moved_out: on(9) }, Period { month: april, moved_in: on(10) })
+  expect_due_and_ending(text_during(old_home), 4098, [])
+  expect_due_and_ending(text_during(new_home), 9562, [])
+  expect_due_and_ending(text_during(Period { month: april }), 4098 + 9562, [])
+
+  facts = with_food(25_000, days_away: 0, food_allowance: 2400)
+  expect fee.calculate(Facts { ..facts, period: old_home }).due.care == 798
+  expect fee.calculate(Facts { ..facts, period: new_home }).due.care == 1862
+}
+
 test "the amount that's set aside for a partner at home is explained" {
   partner = Partner {
     relation: :cohabiting,
