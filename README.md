@@ -181,7 +181,7 @@ inclusive, and may lie outside the month. An unknown name is refused.
 | `room_cleared` | The last day of rent. Optional, and otherwise the last day living there |
 | `absences` | A list, in any order, of whole days away: `from`, `to`, and a `reason` of `"hospital"` or `"other"`. Leave out `to` if one hasn't ended. Give the real start, even in an earlier month, and any earlier absence that it follows without a break. Optional |
 | `days_away` | In place of `absences`, the number of whole days away in that month. These have no waiting days. Optional |
-| `income` | Income after tax, including any housing supplement |
+| `income` | Income after tax, including any housing supplement. For any month of rent after a death, enter the resident's last full month's income, even if it has stopped |
 | `former_home_cost` | What the resident still pays for a former home, unless it's the partner's `housing_cost`. Optional |
 | `extra_costs` | Lasting costs that the municipality accepts, for the resident or inside `at_home`. Optional |
 | `partner` | Left out for a single resident. `relation` is `"married"` or `"cohabiting"`, and `lives` is as above, or `"in_care"` |

@@ -420,6 +420,11 @@ test "with the day of a move given to the new home, the two bills come to one mo
   expect fee.calculate(Facts { ..facts, period: new_home }).due.care == 1862
 }
 
+test "with the last full month's income, the rent after a death is due, with no warning" {
+  period = Period { month: on(1).year_month(), died: on(25, of_month: 3), room_cleared: on(8) }
+  expect_due_and_ending(text_during(period, income: 17_000), 1813, [])
+}
+
 test "the amount that's set aside for a partner at home is explained" {
   partner = Partner {
     relation: :cohabiting,
