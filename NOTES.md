@@ -1,12 +1,7 @@
 # Notes
 
 ## Open questions about the spec
-1. Should the invoice fee be due even if I can't afford it? The ticket adds it to every bill, but
-   that would break rules 2 and 3 for anyone whose bill already takes all that they can spare. Those
-   rules stand, so the fee is reduced as far as they need. If the municipality charges it anyway,
-   the statement is up to that fee below the invoice.
-2. Should a month of moving in or out bear the whole invoice fee? Two whole fees for a month that's
-   split by a move would break rule 9. That rule stands, so such a month bears its days' share.
+None.
 
 ## Rules that must always hold
 1. My care fee is never above the ceiling, or above what's left of my income after the protected
@@ -33,6 +28,8 @@
     much. Nothing is due then.
 15. If my waiting days are ignored, the page always says so, and never otherwise.
 16. No warning changes an amount, or what determined the fee.
+17. The invoice fee never takes the protected amounts or the food money.
+18. A month of moving in or out bears its days' share of the invoice fee.
 
 ## Other rules
 - The invoice fee is reduced first, then care, then meals, then rent, each as far as zero.

@@ -90,3 +90,8 @@ These follow NOTES.md too, and use the same rent, rates and month. There's no in
     month away, it says "A further 2 400 kr is protected for food", though only 600 is left. With an
     income of 9 000 and a spouse at home who has 2 000 and pays 6 200 for housing, it shows 11 500
     as "Set aside for your partner". Nothing is due in either case, but neither says what's lacking.
+
+## 2027-01-08, the owner's answers
+
+The page now warns of 1, 5 and 13, and README.md says what to enter for 8 and 10. What 2 and 3 ask
+about is kept, as rules 17 and 18 in NOTES.md. On the other questions, the program stays as it is.
