@@ -234,6 +234,10 @@ A period's absences have the type `Absence`, from absences.stet. `statement.days
 that were counted. `statement.due.invoice_fee` is none if the rates have no such fee, and
 `statement.due.for_invoice()` gives 0 for that.
 
+The warnings come from `statement.period.days_of_rent_after_moving_out()` and
+`statement.income_shortfall()`, which are 0 if there's nothing to warn of, and from
+`statement.waiting_days_ignored`.
+
 ## What's proved
 
 These hold for the `Statement` that `fee.calculate` returns, whatever the facts. Most are stated in
@@ -273,6 +277,8 @@ rent to both for some days, the two bills together can take the protected amount
 - Cutting an absence into touching pieces, or reordering the list, changes no amount.
 - If a resident moves, and the old rent ends before the new one starts, the two bills never come to
   more than a whole month at one home, for the same incomes, rent and rates.
+- If the old home's `moved_out` is before the new one's `moved_in`, and they have the same ceiling,
+  the two care fees together are never above it, even if both homes charge rent for some days.
 
 **The invoice fee**
 
@@ -298,6 +304,17 @@ rent to both for some days, the two bills together can take the protected amount
   lowered the rent for its days, or took some of the invoice fee for its days but not all.
   Otherwise the price is named.
 
+**The warnings**
+
+These are about the figures behind the warnings. That the page prints them is only tested.
+
+- The days of rent after moving out are exactly what going through the month a day at a time gives.
+- The amount by which the income is too little is exact, and is 0 if the counted income covers the
+  protected amounts and the food money. If it's above 0, nothing is due. By their real incomes, a
+  resident and a partner at home never lack more than that amount after the bill.
+- `waiting_days_ignored` is true exactly when `days_away` and `waiting_days` are both above zero.
+  What's due and what determined the fee are then the same as with no waiting days.
+
 These hold for the command, and are stated in src/care-fee/main.stet.
 
 - It never panics, as long as the input fits in memory.
@@ -321,7 +338,8 @@ The proofs leave out how text becomes `Facts`, and how a `Statement` becomes tex
 - **The printed words.** For generated facts and for ordinary households, every name and amount on
   the page is compared with a plain version, and every sum is redone. A couple who follow the page
   both have to be left with enough, food money included. If only rent is charged, the sentence on
-  what determined the fee has to agree with the amount due.
+  what determined the fee has to agree with the amount due. A household has to have enough or be
+  told that it doesn't, and the days of rent after moving out are compared with a generated diary.
 - **The JSON.** One whole statement is compared with one that was worked out by hand, and generated
   statements have to read back the same. One without `protected_for_food` is read as having 0, one
   without `days` gets them from its period, and a missing `waiting_days_ignored` is read as false.

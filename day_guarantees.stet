@@ -36,6 +36,10 @@ spec fn bears_invoice_fee(period: Period, day: Int) -> Bool {
   has_the_room(period, day) or not lives_elsewhere(period, day)
 }
 
+spec fn has_the_room_after_moving_out(period: Period, day: Int) -> Bool {
+  has_the_room(period, day) and is_after(day, period.moved_out)
+}
+
 spec fn is_day_away(period: Period, day: Int) -> Bool {
   lives_there(period, day) and is_absent(period.absences, day)
 }
@@ -89,6 +93,21 @@ pub proof fn the_days_are_counted_exactly(facts: Facts) {
     stay_end,
     day => is_waiting_day(facts, day),
     day => is_waiting(period.absences, day, facts.rates.waiting_days),
+  )
+}
+
+pub proof fn the_rent_after_moving_out_is_counted_exactly(period: Period) {
+  spec start = month_start(period)
+  spec end = next_month_start(period)
+  claim period.days_of_rent_after_moving_out()
+    == range_list(start, end).count(day => has_the_room_after_moving_out(period, day))
+
+  count_of_stretch(
+    start,
+    end,
+    max(start, end_of(period, period.moved_out)),
+    end_of(period, period.room_cleared else period.moved_out),
+    day => has_the_room_after_moving_out(period, day),
   )
 }
 
@@ -209,7 +228,7 @@ pub proof fn no_day_is_counted_twice(before: Facts, after: Facts) {
   }
 }
 
-// The rest is for `the_days_are_counted_exactly`, as the code counts by subtracting dates.
+// The rest is for proving the counts exact, as the code counts by subtracting dates.
 spec fn end_of(period: Period, last: Date?) -> Int {
   if last is some(date) {
     min(date.day_number() + 1, next_month_start(period))

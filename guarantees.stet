@@ -488,6 +488,37 @@ pub proof fn a_split_month_never_costs_more(whole: Facts, before: Facts, after: 
   }
 }
 
+// The homes may differ in all but the ceiling, and may both charge rent for some days.
+pub proof fn a_move_never_takes_care_above_the_ceiling(before: Facts, after: Facts) {
+  require before.period.month == after.period.month
+  require before.rates.care_ceiling == after.rates.care_ceiling
+  require before.period.moved_out is some(last)
+    and after.period.moved_in is some(first)
+    and last.day_number() < first.day_number()
+
+  spec ceiling = before.rates.care_ceiling
+  claim calculate(before).due.care + calculate(after).due.care <= ceiling
+
+  care_is_within_its_share_of_the_ceiling(before)
+  care_is_within_its_share_of_the_ceiling(after)
+  shares_fit_in_the_whole(
+    ceiling,
+    before.count_days().meals_and_care,
+    after.count_days().meals_and_care,
+    days_in_month(before),
+  )
+}
+
+proof fn care_is_within_its_share_of_the_ceiling(facts: Facts) {
+  spec ceiling = facts.rates.care_ceiling
+  spec days = facts.count_days().meals_and_care
+  claim calculate(facts).due.care <= share_of(facts, ceiling, days)
+
+  spec spare = means.assess(facts).used.available()
+  each_step_is_exact(facts, spare)
+  a_share_grows(after_means(facts, :care, spare), ceiling, days, days_in_month(facts))
+}
+
 proof fn the_invoice_fee_is_shared(whole: Facts, part: Facts) {
   require is_at_home_all_month(whole), whole.period.month == part.period.month
   require part == Facts { ..whole, period: part.period }
@@ -623,6 +654,44 @@ proof fn the_shares_are_limited(facts: Facts, spare: Kronor) {
   prove after_days_away(facts, :rent, spare) <= after_means(facts, :rent, spare)
   prove after_days_away(facts, :meals, spare) <= after_means(facts, :meals, spare)
   prove after_days_away(facts, :care, spare) <= after_means(facts, :care, spare)
+}
+
+pub proof fn the_income_shortfall_is_exact(facts: Facts) {
+  spec statement = calculate(facts)
+  spec named = statement.means.calculation
+  spec protected = resident_needs(facts) + partner_lacks(facts, named) + food_money(facts)
+  claim statement.income_shortfall() == max(protected - resident_income(facts, named), 0)
+  claim if statement.income_shortfall() > 0 { statement.amount_due == 0 }
+
+  the_means_are_shown_truly(facts)
+  the_food_money_is_exact(facts)
+}
+
+// This goes by the incomes that they really have, and holds even if nothing is due.
+pub proof fn nobody_is_left_short_without_being_told(facts: Facts) {
+  spec statement = calculate(facts)
+  spec needs = resident_needs(facts) + partner_lacks(facts, :own_income) + food_money(facts)
+  claim facts.resident.income - statement.amount_due + statement.income_shortfall() >= needs
+
+  the_income_shortfall_is_exact(facts)
+}
+
+// When the waiting days are said to be ignored, all else is just as if the rates had none.
+pub proof fn ignored_waiting_days_are_named(facts: Facts, without: Facts) {
+  require without == Facts { ..facts, rates: Rates { ..facts.rates, waiting_days: 0 } }
+
+  spec one = calculate(facts)
+  spec other = calculate(without)
+  claim one.waiting_days_ignored == (facts.period.days_away > 0 and facts.rates.waiting_days > 0)
+  claim if one.waiting_days_ignored {
+    one.days().waiting == 0 and one.due == other.due and one.determined_by == other.determined_by
+  }
+
+  prove means.assess(facts) == means.assess(without)
+  if facts.period.days_away > 0 {
+    prove facts.count_days() == without.count_days()
+    prove facts.food_money() == without.food_money()
+  }
 }
 
 spec fn left_of(statement: Statement, item: Item) -> Int {
