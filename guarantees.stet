@@ -309,6 +309,8 @@ proof fn lower_means_never_cost_more(facts: Facts, lower: Kronor, higher: Kronor
 
   spec days = facts.count_days()
   spec month = days_in_month(facts)
+
+  // The share of each of the three charges grows with the means.
   a_share_grows(
     after_means(facts, :rent, lower),
     after_means(facts, :rent, higher),
