@@ -56,6 +56,25 @@ sed -e 's/"9999-12"/&, "days_away": 31/' -e "s/\"rent\": $most/\"rent\": 0/" pap
 expect_exit 0 "$PROGRAM" fee.json
 expect_text out '^Amount due  *999 999 999 999 999 kr$'
 
+# The most that can be lacking: no income, and all seven protected amounts at their largest.
+cat > short.json <<END
+{
+  "period": {"month": "9999-12", "moved_out": "0000-01-01", "room_cleared": "9999-12-31"},
+  "resident": {"income": 0, "rent": $most, "former_home_cost": $most, "extra_costs": $most},
+  "partner": {
+    "relation": "married", "income": 0,
+    "lives": {"at_home": {"housing_cost": $most, "extra_costs": $most}}
+  },
+  "rates": {
+    "meals_price": $most, "care_price": $most, "care_ceiling": $most,
+    "personal_allowance": $most, "partner_allowance": $most, "food_allowance": $most
+  }
+}
+END
+expect_exit 0 "$PROGRAM" short.json
+expect_text out '^Days of rent after moving out: 31\. '
+expect_text out ' is 6 999 999 999 999 993 kr too little '
+
 # An absence for nearly every day of 300 years, latest first, with the longest wait. The months are
 # cut at 28 days, so every run is short, and all of its days are waiting days.
 {
