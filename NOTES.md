@@ -6,30 +6,27 @@ None.
 ## Rules that must always hold
 1. My care fee is never above the ceiling, or above what's left of my income after the protected
    amounts, rent and meals. No charge is ever negative.
-2. Either nothing is due, or after the bill I still have my personal allowance, my other protected
-   costs and my food money.
-3. The bill never takes money that my partner at home needs to live on, and the statement tells me
-   how much of my income they need, whichever calculation was used.
+2. Either nothing is due, or after the whole bill, with any invoice fee, I still have my personal
+   allowance, my other protected costs and my food money.
+3. No part of the bill takes money that my partner at home needs to live on, and the statement tells
+   me how much of my income they need, whichever calculation was used.
 4. As a couple, we get the permitted income calculation that costs us least.
 5. The listed charges less the listed reductions are the amount due, to the krona.
 6. One more day away, on any date and for either reason, never costs me more. I pay for meals and
    care only for my days at the home and my waiting days.
-7. The statement tells me truly whether the price, the ceiling or my means determined the fee.
-8. If no day of meals and care is charged, I'm never told that the ceiling or my means determined a
-   bill that's just my days' share of the full rent.
-9. With no days away, a month that's split in two by a move, with no day charged twice, never costs
+7. The statement tells me truly whether the price, the ceiling or my means determined the fee. So if
+   no day of meals and care is charged, it never names the ceiling or my means for a bill that's
+   just my days' share of the full rent.
+8. With no days away, a month that's split in two by a move, with no day charged twice, never costs
    more than the whole month.
-10. Cutting an absence into touching pieces, or reordering the list, changes no amount.
-11. Without an invoice fee, every amount is as it was before there could be one.
-12. The invoice fee never changes what I pay for rent, meals or care.
-13. If any of the month's days of rent is after I moved out, the page always says so, whatever is
+9. Cutting an absence into touching pieces, or reordering the list, changes no amount.
+10. The invoice fee never changes what I pay for rent, meals or care.
+11. A month of moving in or out bears its days' share of the invoice fee.
+12. If any of the month's days of rent is after I moved out, the page always says so, whatever is
     due, and never otherwise.
-14. I'm told that my income is too little exactly when it doesn't cover what's protected, and by how
+13. I'm told that my income is too little exactly when it doesn't cover what's protected, and by how
     much. Nothing is due then.
-15. If my waiting days are ignored, the page always says so, and never otherwise.
-16. No warning changes an amount, or what determined the fee.
-17. The invoice fee never takes the protected amounts or the food money.
-18. A month of moving in or out bears its days' share of the invoice fee.
+14. If my waiting days are ignored, the page always says so, and never otherwise.
 
 ## Other rules
 - The invoice fee is reduced first, then care, then meals, then rent, each as far as zero.
@@ -73,7 +70,7 @@ None.
 - If no day of meals and care is charged, the price determines the fee if rent is due at its days'
   share of the full price, and otherwise the means do. What the ceiling and the means took off meals
   and care is still listed. The means are also named if they leave only a part of the invoice fee's
-  share to pay. If they leave none of it, the bill is just the rent, so rule 8 applies.
+  share to pay. If they leave none of it, the bill is just the rent, so rule 7 applies.
 - The page says "only the rent and the invoice fee are due" only if some of that fee is due.
 - In any other month, the means determine the fee if any charge was reduced for them or for food.
   Otherwise the ceiling does, if the price of care is above it, and otherwise the price.

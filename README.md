@@ -157,7 +157,8 @@ With a fee of 0, neither the page nor the JSON mentions it.
 
 ### Warnings
 
-The page ends with a line for each of these that applies, in this order. None changes an amount.
+The page ends with a line for each of these that applies, in this order. None changes an amount,
+or what determined the fee.
 
 - **Rent after moving out.** One statement can't know another home's bill for the same days, and the
   two together can take the protected amounts. So the page gives the number of the month's days of
