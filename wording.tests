@@ -2,6 +2,10 @@ import time { Date }
 import ./absences { Absence, AwayFor }
 import ./charges { Kronor }
 import ./facts { Days, Facts, Home, Partner, Rates, Relation, Residence, Resident }
+import ./tests/helpers/pages {
+  expect_due_and_ending, expect_sums_to_hold, in_kronor, income_warning, printed_amount,
+  printed_total, rent_warning, waiting_warning,
+}
 
 const month = time.YearMonth { year: 2027, month: 1 }
 
@@ -311,20 +315,6 @@ test "the price's sentence has the invoice fee in the month after a death too" {
     .ends_with("The price determined the fee: only the rent and the invoice fee are due.\n")
 }
 
-// Checks the amount due, and all that follows the sentence on what determined the fee.
-fn expect_due_and_ending(page: Str, amount_due: Int, ending: List<Text>) {
-  expect printed_total(page, "Amount due") == amount_due
-
-  lines = page.lines()
-  at = lines.find_where(line => line.contains("determined the fee")) else panic("it's there")
-  expect lines[at + 1..].join("\n") == ending.join("\n")
-}
-
-fn rent_warning(days: Int) -> Text {
-  "Days of rent after moving out: {days}. "
-    + "This statement doesn't allow for another home's bill for those days."
-}
-
 test "the page warns of the month's days of rent after moving out" {
   (moved_out, room_cleared, income, amount_due, days) =
     each((on(10), on(30), 15_000, 7900, 20), (on(25, of_month: 3), on(8), 25_000, 1813, 8))
@@ -342,10 +332,6 @@ test "there's no warning of rent after a death, or if none of the month's is aft
   )
 
   expect_due_and_ending(text_during(period, income), amount_due, [])
-}
-
-fn income_warning(amount: Int) -> Text {
-  "The income that's counted is {plus(amount)} too little to cover what's protected."
 }
 
 fn text_for_april_away(income: Kronor) -> Text {
@@ -380,9 +366,6 @@ test "what a couple lacks is taken from the income that's shown, and follows the
     income_warning(lacking),
   ])
 }
-
-const waiting_warning =
-  "No waiting days were charged, since the days away were entered without dates."
 
 test "the page says that a plain days_away has no waiting days, if the rates have some" {
   april = on(1).year_month()
@@ -462,34 +445,6 @@ test "a spouse with no income needs all of their costs from the resident's" {
   expect printed_total(text, "Needed from your income") == 13_500
 }
 
-fn printed_total(text: Str, label: Str) -> Int? {
-  line = try text.lines().first_where(row => row.starts_with(label))
-  if line.ends_with("  nothing") { 0 } else { printed_amount(line) }
-}
-
-fn printed_amount(line: Str) -> Int? {
-  (_, figure) = (try line.strip_suffix(" kr")).cut_text("  ")
-  (try figure).chars.filter(c => c.is_digit() or c == '-').map(c => "{c}").join("").to_int()
-}
-
-// Redoes the sums as a reader would. An indented line is a term, a line that isn't indented is a
-// heading or a total, and a blank line starts afresh.
-fn expect_sums_to_hold(text: Str) {
-  var total = 0
-  for line in text.lines() {
-    if line.is_empty() {
-      total = 0
-    } else if line.starts_with("  ") {
-      total += (printed_amount(line) else panic("every term has an amount"))
-    } else if line.ends_with("  nothing") {
-      expect total <= 0
-      total = 0
-    } else if line.ends_with(" kr") {
-      expect printed_amount(line) == total
-    }
-  }
-}
-
 test "every printed total is the sum of the lines above it" (facts: Facts) {
   text = text_for(facts)
   expect_sums_to_hold(text)
@@ -515,22 +470,12 @@ test "the printed totals hold for ordinary couples" {
 
 // What follows is a plain version of the whole page. It takes each amount from the facts where they
 // have it, and otherwise from the statement, which is proved. It shares no helper with `render`.
-fn in_groups(number: Int) -> Text {
-  if number < 1000 {
-    "{number}"
-  } else {
-    "{in_groups(number / 1000)} {(number % 1000).zero_pad(3)}"
-  }
-}
-
-fn plus(amount: Int) -> Text { "{in_groups(amount)} kr" }
-
 fn minus(amount: Int) -> Text {
-  if amount == 0 { "0 kr" } else { "-{plus(amount)}" }
+  if amount == 0 { "0 kr" } else { "-{in_kronor(amount)}" }
 }
 
 fn or_nothing(amount: Int) -> Text {
-  if amount == 0 { "nothing" } else { plus(amount) }
+  if amount == 0 { "nothing" } else { in_kronor(amount) }
 }
 
 fn unless_zero(label: Str, amount: Int) -> List<Text> {
@@ -559,13 +504,13 @@ fn lives_elsewhere_some_day(period: Period) -> Bool {
 fn expected_bill(facts: Facts, statement: Statement) -> List<Text> {
   var lines: List<Text> = [
     "Charges",
-    "  Rent | {plus(facts.resident.rent)}",
-    "  Meals | {plus(facts.rates.meals_price)}",
-    "  Care | {plus(facts.rates.care_price)}",
+    "  Rent | {in_kronor(facts.resident.rent)}",
+    "  Meals | {in_kronor(facts.rates.meals_price)}",
+    "  Care | {in_kronor(facts.rates.care_price)}",
   ]
 
   invoice_fee = facts.rates.invoice_fee
-  if invoice_fee > 0 { lines.push("  Invoice fee | {plus(invoice_fee)}") }
+  if invoice_fee > 0 { lines.push("  Invoice fee | {in_kronor(invoice_fee)}") }
   if statement.reductions.size > 0 { lines.push("Reductions") }
   for reduction in statement.reductions {
     item = match reduction.item {
@@ -587,14 +532,14 @@ fn expected_bill(facts: Facts, statement: Statement) -> List<Text> {
     lines.push("  {item}, {reason} | {minus(reduction.amount)}")
   }
 
-  lines + ["Amount due | {plus(statement.amount_due)}"]
+  lines + ["Amount due | {in_kronor(statement.amount_due)}"]
 }
 
 fn is_joint(statement: Statement) -> Bool { statement.means.calculation == :half_of_joint_income }
 
 fn expected_means(facts: Facts, statement: Statement) -> List<Text> {
   income = if is_joint(statement) { "Half of your joint income" } else { "Your income" }
-  var lines: List<Text> = ["Your means", "  {income} | {plus(statement.means.income)}"]
+  var lines: List<Text> = ["Your means", "  {income} | {in_kronor(statement.means.income)}"]
   lines += unless_zero("Personal allowance", facts.rates.personal_allowance)
   lines += unless_zero("Your former home", facts.resident.former_home_cost)
   lines += unless_zero("Your extra costs", facts.resident.extra_costs)
@@ -612,11 +557,11 @@ fn expected_partner(facts: Facts, statement: Statement) -> List<Text> {
   :at_home(home) = partner.lives else return []
   var lines: List<Text> = [
     "Your partner at home",
-    "  Living allowance | {plus(facts.rates.partner_allowance)}",
-    "  Housing | {plus(home.housing_cost)}",
+    "  Living allowance | {in_kronor(facts.rates.partner_allowance)}",
+    "  Housing | {in_kronor(home.housing_cost)}",
   ]
 
-  if home.extra_costs > 0 { lines.push("  Extra costs | {plus(home.extra_costs)}") }
+  if home.extra_costs > 0 { lines.push("  Extra costs | {in_kronor(home.extra_costs)}") }
   lacking = facts.rates.partner_allowance + home.housing_cost + home.extra_costs - partner.income
   lines.push("  Their income | {minus(partner.income)}")
   lines.push("Needed from your income | {or_nothing(max(lacking, 0))}")
@@ -650,7 +595,7 @@ fn expected_ending(statement: Statement) -> List<Text> {
       "for food on the days away"
     }
 
-    lines.push("A further {plus(statement.protected_for_food)} is protected {ending}.")
+    lines.push("A further {in_kronor(statement.protected_for_food)} is protected {ending}.")
   }
 
   only = if statement.amount_due > statement.due.rent {
@@ -672,7 +617,7 @@ fn expected_ending(statement: Statement) -> List<Text> {
 
   if statement.due_by_other_calculation is some(amount) {
     other = if is_joint(statement) { "your own income" } else { "half of your joint income" }
-    lines.push("With {other} counted, the amount due would be {plus(amount)}.")
+    lines.push("With {other} counted, the amount due would be {in_kronor(amount)}.")
   }
 
   lines
