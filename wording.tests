@@ -1,7 +1,8 @@
-import time { Date }
+import time { Date, YearMonth }
 import ./absences { Absence, AwayFor }
-import ./charges { Kronor }
+import ./charges { Charges, Kronor }
 import ./facts { Days, Facts, Home, Partner, Rates, Relation, Residence, Resident }
+import ./tests/helpers/households { Household, may, on, partner_at_home, partner_in_care }
 import ./tests/helpers/pages {
   expect_due_and_ending, expect_sums_to_hold, in_kronor, income_warning, printed_amount,
   printed_total, rent_warning, waiting_warning,
@@ -146,10 +147,6 @@ test "with no days away, or no food allowance, the page says nothing of food" {
   expect not text_for(with_food(11_700, days_away, food_allowance)).contains("food")
 }
 
-fn on(day: Int, of_month: Int = 4) -> Date {
-  Date.of(2027, of_month, day) else panic("it's a date")
-}
-
 fn text_during(period: Period, income: Kronor = 25_000, invoice_fee: Kronor = 0) -> Text {
   facts = with_food(income, days_away: 0, food_allowance: 2400)
   text_for(Facts { ..facts, period, rates: Rates { ..facts.rates, waiting_days: 3, invoice_fee } })
@@ -186,11 +183,10 @@ test "the page for a part month lists each share, and gives the days charged" {
 }
 
 test "dates that cover the whole month change nothing on the page" {
-  may = on(1, of_month: 5).year_month()
   period = each(
     Period { month: may, moved_in: on(21) },
-    Period { month: may, moved_in: on(1, of_month: 5), moved_out: on(31, of_month: 5) },
-    Period { month: may, died: on(31, of_month: 5), room_cleared: on(9, of_month: 6) },
+    Period { month: may, moved_in: on(1, month: 5), moved_out: on(31, month: 5) },
+    Period { month: may, died: on(31, month: 5), room_cleared: on(9, month: 6) },
   )
 
   expect text_during(period) == text_during(Period { month: may })
@@ -265,9 +261,9 @@ test "days in hospital give the same page as a plain days_away, without its warn
 }
 
 test "a resident who is away all month is told that only the rent is due once the waiting is over" {
-  expect text_with(Absence { from: on(30, of_month: 3), reason: :other })
+  expect text_with(Absence { from: on(30, month: 3), reason: :other })
     .ends_with("The ceiling determined the fee: the price of care is above it.\n")
-  expect text_with(Absence { from: on(29, of_month: 3), reason: :other })
+  expect text_with(Absence { from: on(29, month: 3), reason: :other })
     .ends_with("The price determined the fee: you were away all month, so only the rent is due.\n")
 }
 
@@ -310,14 +306,14 @@ test "in a month wholly away, the price's sentence has the invoice fee only if i
 }
 
 test "the price's sentence has the invoice fee in the month after a death too" {
-  period = Period { month: on(1).year_month(), died: on(25, of_month: 3), room_cleared: on(8) }
+  period = Period { month: on(1).year_month(), died: on(25, month: 3), room_cleared: on(8) }
   expect text_during(period, invoice_fee: 45)
     .ends_with("The price determined the fee: only the rent and the invoice fee are due.\n")
 }
 
 test "the page warns of the month's days of rent after moving out" {
   (moved_out, room_cleared, income, amount_due, days) =
-    each((on(10), on(30), 15_000, 7900, 20), (on(25, of_month: 3), on(8), 25_000, 1813, 8))
+    each((on(10), on(30), 15_000, 7900, 20), (on(25, month: 3), on(8), 25_000, 1813, 8))
 
   page = text_during(Period { month: on(1).year_month(), moved_out, room_cleared }, income)
   expect_due_and_ending(page, amount_due, [rent_warning(days)])
@@ -328,7 +324,7 @@ test "there's no warning of rent after a death, or if none of the month's is aft
   (period, income, amount_due) = each(
     (Period { month: april, died: on(10), room_cleared: on(30) }, 15_000, 7900),
     (Period { month: april, moved_out: on(10) }, 15_000, 3366),
-    (Period { month: april, moved_out: on(30), room_cleared: on(8, of_month: 5) }, 25_000, 13_660),
+    (Period { month: april, moved_out: on(30), room_cleared: on(8, month: 5) }, 25_000, 13_660),
   )
 
   expect_due_and_ending(text_during(period, income), amount_due, [])
@@ -404,7 +400,7 @@ test "with the day of a move given to the new home, the two bills come to one mo
 }
 
 test "with the last full month's income, the rent after a death is due, with no warning" {
-  period = Period { month: on(1).year_month(), died: on(25, of_month: 3), room_cleared: on(8) }
+  period = Period { month: on(1).year_month(), died: on(25, month: 3), room_cleared: on(8) }
   expect_due_and_ending(text_during(period, income: 17_000), 1813, [])
 }
 
@@ -443,6 +439,101 @@ test "a spouse with no income needs all of their costs from the resident's" {
   text = text_for(Facts { ..single(28_000), partner: spouse })
   expect text.contains("  Half of your joint income ")
   expect printed_total(text, "Needed from your income") == 13_500
+}
+
+test "a stay of ten days, with the room kept for ten more, bears twenty days of the invoice fee" {
+  household = Household {
+    moved_in: on(5),
+    moved_out: on(14),
+    room_cleared: on(24),
+    invoice_fee: 45,
+  }
+
+  statement = household.statement()
+  expect statement.due == Charges { rent: 4533, meals: 1400, care: 886, invoice_fee: 30 }
+  expect statement.protected_for_food == 1600
+  expect statement.determined_by == :ceiling
+  expect_due_and_ending(household.page(), 6849, [rent_warning(10)])
+}
+
+test "the invoice fee is listed as lowered by the means, and then for part of the month" {
+  page = Household { moved_in: on(21), income: 18_590, invoice_fee: 45 }.page()
+  lines = page.lines().filter(line => line.starts_with("  Invoice fee, "))
+  expect lines.size == 2
+  expect printed_total(lines[0], "  Invoice fee, beyond your means") == -15
+  expect printed_total(lines[1], "  Invoice fee, part of the month") == -20
+  expect page.contains("Your means determined the fee")
+  expect_due_and_ending(page, 4562, [])
+}
+
+test "the invoice fee isn't added to what the income lacks" {
+  page = Household { income: 4000, invoice_fee: 45 }.page()
+  expect_due_and_ending(page, 0, [income_warning(900)])
+}
+
+test "a former home, extra costs and a cohabitant all count in what the income lacks" {
+  partner = partner_at_home(:cohabiting, 9000)
+  short = Household { income: 12_000, former_home_cost: 2500, extra_costs: 600, partner }
+  expect_due_and_ending(short.page(), 0, [income_warning(500)])
+
+  enough = Household { ..short, income: 12_501 }
+  expect enough.statement().due == Charges { rent: 1, meals: 0, care: 0 }
+  expect_due_and_ending(enough.page(), 1, [])
+}
+
+test "the rent after moving out in an earlier year counts the days of a leap February" {
+  (days, amount_due) = each((29, 6800), (28, 6565))
+  household = Household {
+    month: YearMonth { year: 2028, month: 2 },
+    moved_out: on(20, month: 12),
+    room_cleared: on(days, month: 2, year: 2028),
+  }
+
+  expect household.statement().protected_for_food == 2400
+  expect household.statement().determined_by == :price
+  expect_due_and_ending(household.page(), amount_due, [rent_warning(days)])
+}
+
+test "waiting days are counted across the new year" {
+  visit = Absence { from: on(30, month: 12), to: on(10, month: 1, year: 2028), reason: :other }
+  household = Household { month: YearMonth { year: 2028, month: 1 }, absences: [visit] }
+  statement = household.statement()
+  expect statement.days() == Days { rent: 31, meals_and_care: 22, away: 10, waiting: 1 }
+  expect statement.due == Charges { rent: 6800, meals: 2980, care: 1887 }
+  expect statement.protected_for_food == 775
+  expect_due_and_ending(household.page(), 11_667, [])
+}
+
+test "a death on the day of moving in bears a day's invoice fee, and the next month all of it" {
+  in_april = Household {
+    moved_in: on(30),
+    died: on(30),
+    room_cleared: on(14, month: 5),
+    invoice_fee: 45,
+  }
+
+  expect in_april.statement().due == Charges { rent: 226, meals: 140, care: 88, invoice_fee: 1 }
+  expect in_april.statement().determined_by == :ceiling
+  expect_due_and_ending(in_april.page(), 455, [])
+
+  in_may = Household { ..in_april, month: may }
+  expect in_may.statement().due == Charges { rent: 3070, meals: 0, care: 0, invoice_fee: 45 }
+  expect in_may.statement().determined_by == :price
+  expect_due_and_ending(in_may.page(), 3115, [])
+}
+
+test "two spouses in care each get the calculation that's better for them" {
+  richer = Household { income: 25_000, partner: partner_in_care(:married, 9001) }.page()
+  expect printed_total(richer, "  Half of your joint income") == 17_000
+  expect_due_and_ending(richer, 12_100, [
+    "With your own income counted, the amount due would be 13 660 kr.",
+  ])
+
+  poorer = Household { income: 9001, partner: partner_in_care(:married, 25_000) }.page()
+  expect printed_total(poorer, "  Your income") == 9001
+  expect_due_and_ending(poorer, 4101, [
+    "With half of your joint income counted, the amount due would be 12 100 kr.",
+  ])
 }
 
 test "every printed total is the sum of the lines above it" (facts: Facts) {
@@ -847,7 +938,7 @@ test "with only rent due, the page names a limit only if its share was lowered" 
   for day in 1..=30 {
     period = Period {
       month: on(1).year_month(),
-      moved_out: on(31, of_month: 3),
+      moved_out: on(31, month: 3),
       room_cleared: on(day),
     }
 
