@@ -17,6 +17,10 @@ pub fn Charges.before_invoice_fee(self) -> Int { @rent + @meals + @care }
 
 pub fn Charges.total(self) -> Int { @before_invoice_fee() + @for_invoice() }
 
+internal fn Charges.with_invoice_fee(self, invoice_fee: Kronor?) -> Charges {
+  Charges { ..self, invoice_fee }
+}
+
 // The ceiling covers the care fee only.
 pub fn Charges.under_ceiling(self, ceiling: Kronor) -> Charges {
   Charges { ..self, care: min(@care, ceiling) }

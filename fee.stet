@@ -2,6 +2,7 @@
 pub module
 
 import json { Json }
+import ./billed_month { BilledMonth }
 import ./charges { Charges, Kronor }
 import ./facts { Days, Facts, Period }
 import ./means { Assessment, Means }
@@ -46,22 +47,13 @@ pub fn Statement.income_shortfall(self) -> Int {
   max(@means.protected() + @protected_for_food - @means.income, 0)
 }
 
-// The charges as they stand after each step.
-data Steps {
-  prices: Charges,
-  capped: Charges,
-  affordable: Charges,
-  for_stay: Charges,
-  prorated: Charges,
-  due: Charges,
-}
-
 pub fn calculate(facts: Facts) -> Statement {
   claim never panics
   claim terminates
 
   Assessment { used, other } = means.assess(facts)
-  steps = reduce(facts, used)
+  month = BilledMonth(facts)
+  steps = reduce(facts, month, used.available())
   Steps { prices, due, .. } = steps
 
   Statement {
@@ -70,71 +62,86 @@ pub fn calculate(facts: Facts) -> Statement {
     reductions: all_reductions(steps),
     due,
     amount_due: due.total(),
-    determined_by: determiner(facts, steps),
+    determined_by: determiner(steps, month),
     means: used,
     available_for_care: max(used.available() - prices.rent - prices.meals, 0),
-    due_by_other_calculation: other.map(assessed => reduce(facts, assessed).due.total()),
-    protected_for_food: facts.food_money(),
-    counted_days: facts.count_days(),
+    due_by_other_calculation: other.map(
+      assessed => reduce(facts, month, assessed.available()).due.total()
+    ),
+    protected_for_food: month.food_money,
+    counted_days: month.days,
     waiting_days_ignored: facts.period.days_away > 0 and facts.rates.waiting_days > 0,
   }
 }
 
-fn reduce(facts: Facts, assessed: Means) -> Steps {
+// The charges as they stand after each step.
+internal data Steps {
+  prices: Charges,
+  capped: Charges,
+  affordable: Charges,
+  for_stay: Charges,
+  prorated: Charges,
+  due: Charges,
+}
+
+// Takes rent, meals and care through each step, and then adds any invoice fee.
+internal fn reduce(facts: Facts, month: BilledMonth, available: Kronor) -> Steps {
   prices = facts.prices()
   capped = prices.under_ceiling(facts.rates.care_ceiling)
-  affordable = apply_means(facts, capped, assessed.available())
+  affordable = capped.with_invoice_fee(none).within_means(available)
 
   // These come after the means, or a resident of small means would get nothing back for the days.
   // Both are shares of the full month, so that nothing is rounded twice.
-  period = facts.period
-  days = facts.count_days()
-  invoiced = affordable.with_invoice_share(period.days_of_invoice_fee(), period.days())
-  for_stay = invoiced.for_days(days.rent, period.days_living_there(), period.days())
-  prorated = invoiced.for_days(days.rent, days.meals_and_care, period.days())
+  for_stay = month.share_for_stay(affordable)
+  prorated = month.share_for_days_charged(affordable)
 
   // What those days gave back counts towards the food money.
-  due = prorated.within_means(max(assessed.available() - facts.food_money(), 0))
-  Steps { prices, capped, affordable, for_stay, prorated, due }
+  due = prorated.within_means(month.left_after_food(available))
+
+  add_invoice_fee(Steps { prices, capped, affordable, for_stay, prorated, due }, month, available)
 }
 
-// The means are applied to a full month, but the invoice fee doesn't shrink with the days, so it
-// can be paid from what they take off the other charges.
-internal fn apply_means(facts: Facts, capped: Charges, available: Kronor) -> Charges {
-  monthly = capped.within_means(available)
+// The invoice fee gets only what the other charges leave, so it never changes them. The means, a
+// move and the food money can lower it, but the ceiling and the days away can't.
+fn add_invoice_fee(steps: Steps, month: BilledMonth, available: Kronor) -> Steps {
+  price = steps.prices.invoice_fee else return steps
 
-  // Not so in a month that's split by a move, whose two parts would then cost more than the whole.
-  period = facts.period
-  if period.days_of_invoice_fee() < period.days() { return monthly }
+  // It can be paid from what the days took off the other charges. Not so if a move leaves days for
+  // another statement, since the month's two parts would then cost more than the whole.
+  others = if month.has_days_billed_elsewhere() { steps.affordable } else { steps.prorated }
+  affordable = others.with_invoice_fee(price).within_means(available)
+  share = month.share_of_invoice_fee(affordable)
 
-  days = facts.count_days()
-  others = monthly.for_days(days.rent, days.meals_and_care, period.days()).before_invoice_fee()
-  Charges {
-    ..monthly,
-    invoice_fee: capped.invoice_fee.map(amount => min(amount, available - others)),
+  Steps {
+    ..steps,
+    affordable: steps.affordable.with_invoice_fee(affordable.invoice_fee),
+    for_stay: steps.for_stay.with_invoice_fee(share),
+    prorated: steps.prorated.with_invoice_fee(share),
+    due: steps.due.with_invoice_fee(share).within_means(month.left_after_food(available)),
   }
 }
 
-fn determiner(facts: Facts, steps: Steps) -> Determiner {
-  Steps { prices, capped, affordable, prorated, due, .. } = steps
-  days = facts.count_days()
-  if days.meals_and_care == 0 {
-    period = facts.period
-    at_full_price = prices.with_invoice_share(period.days_of_invoice_fee(), period.days())
-      .for_days(days.rent, 0, period.days())
-
-    // With none of the invoice fee due, the bill is just the rent, which alone decides.
-    is_fee_cut = 0 < due.for_invoice() < at_full_price.for_invoice()
-    return if due.rent == at_full_price.rent and not is_fee_cut { :price } else { :means }
-  }
-
-  if affordable != capped or due != prorated {
+fn determiner(steps: Steps, month: BilledMonth) -> Determiner {
+  if month.days.meals_and_care == 0 {
+    determiner_for_rent_only(steps, month)
+  } else if steps.affordable != steps.capped or steps.due != steps.prorated {
     :means
-  } else if capped != prices {
+  } else if steps.capped != steps.prices {
     :ceiling
   } else {
     :price
   }
+}
+
+// With no day of meals and care, what a limit took off those didn't change the bill. So this goes
+// by whether the rest is due at its days' share of the full price.
+fn determiner_for_rent_only(steps: Steps, month: BilledMonth) -> Determiner {
+  Steps { prices, due, .. } = steps
+  is_rent_cut = due.rent != month.share_for_days_charged(prices).rent
+
+  // With none of the invoice fee due, the bill is just the rent, which alone decides.
+  is_fee_cut = 0 < due.for_invoice() < month.share_of_invoice_fee(prices)
+  if is_rent_cut or is_fee_cut { :means } else { :price }
 }
 
 fn all_charges(prices: Charges) -> List<Charge> {

@@ -2,6 +2,7 @@
 // entered. So that one slip can't change both, they share only the length of a month with the
 // calculation, and the counts of its days, which day_guarantees.stet proves.
 import time
+import ./billed_month { BilledMonth }
 import ./charges { Kronor }
 import ./day_guarantees {
   have_the_same_days, is_split_by_a_move, no_day_is_counted_twice, the_same_days_are_counted_alike,
@@ -9,7 +10,7 @@ import ./day_guarantees {
 }
 import ./facts { Facts, Home, Rates }
 import ./fee {
-  Charge, Item, Reason, Reduction, Statement, amount_of, apply_means, calculate, place_in_order,
+  Charge, Item, Reason, Reduction, Statement, amount_of, calculate, place_in_order, reduce,
   taken_for, taken_off,
 }
 import ./means { Calculation }
@@ -252,15 +253,11 @@ pub proof fn each_calculation_is_priced_exactly(facts: Facts) {
 
 // A lemma that ties the calculation's steps to the terms above, whatever the means are.
 proof fn each_step_is_exact(facts: Facts, spare: Kronor) {
-  spec affordable =
-    apply_means(facts, facts.prices().under_ceiling(facts.rates.care_ceiling), spare)
-  spec days = facts.count_days()
-  spec invoiced =
-    affordable.with_invoice_share(facts.period.days_of_invoice_fee(), facts.period.days())
-  spec for_stay =
-    invoiced.for_days(days.rent, facts.period.days_living_there(), facts.period.days())
-  spec prorated = invoiced.for_days(days.rent, days.meals_and_care, facts.period.days())
-  spec due = prorated.within_means(max(spare - facts.food_money(), 0))
+  spec steps = reduce(facts, BilledMonth(facts), spare)
+  spec affordable = steps.affordable
+  spec for_stay = steps.for_stay
+  spec prorated = steps.prorated
+  spec due = steps.due
   claim every item: Item {
     item == :invoice_fee or amount_of(affordable, item) == after_means(facts, item, spare)
   }
@@ -725,9 +722,8 @@ pub proof fn the_means_take_off_what_cannot_be_paid(facts: Facts) {
 
   the_means_are_shown_truly(facts)
   each_step_is_exact(facts, statement.means.available())
-  spec capped = facts.prices().under_ceiling(facts.rates.care_ceiling)
-  prove taken_for(statement.reductions, :means)
-    == capped.total() - apply_means(facts, capped, statement.means.available()).total()
+  spec steps = reduce(facts, BilledMonth(facts), statement.means.available())
+  prove taken_for(statement.reductions, :means) == steps.capped.total() - steps.affordable.total()
 }
 
 // Otherwise a charge and its reduction could both be overstated, and the lines would still add up.
