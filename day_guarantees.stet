@@ -209,7 +209,7 @@ pub proof fn the_same_days_are_counted_alike(a: Facts, b: Facts) {
 }
 
 // The resident moves out of one room, and into the next only after the first one's rent has ended.
-pub spec fn is_split_by_a_move(before: Period, after: Period) -> Bool {
+pub spec fn rent_ends_before_the_next_starts(before: Period, after: Period) -> Bool {
   before.month == after.month
     and (before.room_cleared else before.moved_out) is some(last)
     and after.moved_in is some(first)
@@ -217,7 +217,7 @@ pub spec fn is_split_by_a_move(before: Period, after: Period) -> Bool {
 }
 
 pub proof fn no_day_is_counted_twice(before: Facts, after: Facts) {
-  require is_split_by_a_move(before.period, after.period)
+  require rent_ends_before_the_next_starts(before.period, after.period)
   claim before.count_days().rent + after.count_days().rent <= before.period.days()
   claim before.count_days().meals_and_care + after.count_days().meals_and_care
     <= before.period.days()

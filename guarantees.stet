@@ -5,8 +5,9 @@ import time
 import ./billed_month { BilledMonth }
 import ./charges { Kronor }
 import ./day_guarantees {
-  have_the_same_days, is_split_by_a_move, no_day_is_counted_twice, the_same_days_are_counted_alike,
-  is_same_stay, keeps_every_day_away, more_days_away_are_never_charged_more,
+  have_the_same_days, rent_ends_before_the_next_starts, no_day_is_counted_twice,
+  the_same_days_are_counted_alike, is_same_stay, keeps_every_day_away,
+  more_days_away_are_never_charged_more,
 }
 import ./facts { Facts, Home, Rates }
 import ./fee {
@@ -64,7 +65,7 @@ spec fn days_in_month(facts: Facts) -> Int {
   time.days_in_month(facts.period.month.year, facts.period.month.month)
 }
 
-spec fn is_at_home_all_month(facts: Facts) -> Bool {
+spec fn is_at_care_home_all_month(facts: Facts) -> Bool {
   facts.period.days_living_there() == days_in_month(facts) and facts.count_days().away == 0
 }
 
@@ -151,7 +152,7 @@ spec fn after_food(facts: Facts, item: Item, spare: Int) -> Int {
   max(after_days_away(facts, item, spare) - unpaid, 0)
 }
 
-spec fn is_shared_by_a_move(facts: Facts) -> Bool {
+spec fn bears_part_of_the_invoice_fee(facts: Facts) -> Bool {
   facts.period.days_of_invoice_fee() < days_in_month(facts)
 }
 
@@ -161,7 +162,7 @@ spec fn invoice_share(facts: Facts, monthly: Int) -> Int {
 
 // The invoice fee gets what the other charges leave: this month's, or with a move, a full month's.
 spec fn invoice_after_means(facts: Facts, spare: Int) -> Int {
-  others = if is_shared_by_a_move(facts) {
+  others = if bears_part_of_the_invoice_fee(facts) {
     cost_with_ceiling(facts)
   } else {
     bill_before_food(facts, spare)
@@ -337,7 +338,7 @@ proof fn a_share_grows(lower: Int, higher: Int, part: Int, days: Int) {
 
 // The bill is the month's charges, or what's left after the food money if that's less.
 proof fn the_bill_has_two_limits(facts: Facts, spare: Kronor) {
-  spec invoice_fee = if is_shared_by_a_move(facts) {
+  spec invoice_fee = if bears_part_of_the_invoice_fee(facts) {
     invoice_before_food(facts, spare)
   } else {
     facts.rates.invoice_fee
@@ -358,7 +359,7 @@ proof fn the_amount_due_is_exact(facts: Facts) {
 
 // Without this, a bill of zero would meet every limit.
 pub proof fn nothing_is_waived_needlessly(facts: Facts) {
-  require is_at_home_all_month(facts)
+  require is_at_care_home_all_month(facts)
   claim calculate(facts).amount_due
     == min(cost_with_ceiling(facts) + facts.rates.invoice_fee, spare_income(facts))
 
@@ -366,7 +367,7 @@ pub proof fn nothing_is_waived_needlessly(facts: Facts) {
 }
 
 pub proof fn care_is_reduced_first_and_rent_last(facts: Facts) {
-  require is_at_home_all_month(facts)
+  require is_at_care_home_all_month(facts)
 
   spec due = calculate(facts).due
   claim if due.meals < facts.rates.meals_price { due.care == 0 }
@@ -376,7 +377,7 @@ pub proof fn care_is_reduced_first_and_rent_last(facts: Facts) {
 }
 
 proof fn every_day_is_charged(facts: Facts) {
-  require is_at_home_all_month(facts)
+  require is_at_care_home_all_month(facts)
   claim facts.count_days().rent == days_in_month(facts)
   claim facts.count_days().meals_and_care == days_in_month(facts)
   claim facts.period.days_of_invoice_fee() == days_in_month(facts)
@@ -428,7 +429,7 @@ pub proof fn no_idle_limit_is_named_for_rent_alone(facts: Facts) {
 
 // This carries the rules about a whole month at the home over to every other month.
 pub proof fn each_charge_is_its_days_share(present: Facts, away: Facts) {
-  require is_at_home_all_month(present), present.period.month == away.period.month
+  require is_at_care_home_all_month(present), present.period.month == away.period.month
   require away == Facts { ..present, period: away.period }
 
   spec days = away.count_days()
@@ -455,11 +456,11 @@ pub proof fn each_charge_is_its_days_share(present: Facts, away: Facts) {
 
 // The two parts may be billed for any days, so long as no day is charged in both.
 pub proof fn a_split_month_never_costs_more(whole: Facts, before: Facts, after: Facts) {
-  require is_at_home_all_month(whole)
+  require is_at_care_home_all_month(whole)
   require before == Facts { ..whole, period: before.period },
     before.period.month == whole.period.month
   require after == Facts { ..whole, period: after.period }, after.period.month == whole.period.month
-  require is_split_by_a_move(before.period, after.period)
+  require rent_ends_before_the_next_starts(before.period, after.period)
 
   // A first part that ends in a death isn't a move, and bears the whole invoice fee.
   require before.period.died is none or whole.rates.invoice_fee == 0
@@ -519,16 +520,16 @@ proof fn care_is_within_its_share_of_the_ceiling(facts: Facts) {
 }
 
 proof fn the_invoice_fee_is_shared(whole: Facts, part: Facts) {
-  require is_at_home_all_month(whole), whole.period.month == part.period.month
+  require is_at_care_home_all_month(whole), whole.period.month == part.period.month
   require part == Facts { ..whole, period: part.period }
-  claim if is_shared_by_a_move(part) or whole.rates.invoice_fee == 0 {
+  claim if bears_part_of_the_invoice_fee(part) or whole.rates.invoice_fee == 0 {
     calculate(part).due.for_invoice() <= invoice_share(part, calculate(whole).due.for_invoice())
   }
 
   every_day_is_charged(whole)
   the_means_are_shown_truly(whole)
   the_invoice_fee_is_exact(part)
-  prove if is_shared_by_a_move(part) {
+  prove if bears_part_of_the_invoice_fee(part) {
     calculate(whole).due.for_invoice() == invoice_after_means(part, spare_income(part))
   }
 }
@@ -588,7 +589,7 @@ pub proof fn the_invoice_fee_is_exact(facts: Facts) {
   spec due = calculate(facts).due
   spec spare = spare_income(facts)
   claim due.for_invoice() == invoice_after_food(facts, spare)
-  claim if not is_shared_by_a_move(facts) {
+  claim if not bears_part_of_the_invoice_fee(facts) {
     due.for_invoice()
       == min(facts.rates.invoice_fee, max(spare - food_money(facts) - due.before_invoice_fee(), 0))
   }
@@ -613,7 +614,7 @@ pub proof fn the_invoice_fee_changes_nothing_else(facts: Facts, without: Facts) 
 
 // A reduction for food never appears without the food money that explains it. It names the means,
 // unless all that it took was the invoice fee, and left a bill that's just the full rent.
-pub proof fn a_reduction_for_food_names_the_means(facts: Facts) {
+pub proof fn a_reduction_for_food_is_explained(facts: Facts) {
   spec statement = calculate(facts)
   spec is_just_the_rent = facts.rates.invoice_fee > 0
     and is_only_rent_charged(facts)
