@@ -219,7 +219,7 @@ spec fn is_lowered(before: Charges, after: Charges) -> Bool {
     and after.for_invoice() <= before.for_invoice()
 }
 
-spec fn taken_by_step(steps: Steps, reason: Reason, item: Item) -> Int {
+internal spec fn taken_by_step(steps: Steps, reason: Reason, item: Item) -> Int {
   (before, after) = match reason {
     :ceiling => (steps.prices, steps.capped)
     :means => (steps.capped, steps.affordable)

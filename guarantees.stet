@@ -11,7 +11,7 @@ import ./day_guarantees {
 }
 import ./facts { Facts, Home, Rates }
 import ./fee {
-  Charge, Item, Reason, Reduction, Statement, amount_of, calculate, place_in_order, reduce,
+  Charge, Item, Reason, Reduction, Statement, calculate, place_in_order, reduce, taken_by_step,
   taken_for, taken_off,
 }
 import ./means { Calculation }
@@ -85,44 +85,45 @@ spec fn cost_with_ceiling(facts: Facts) -> Int {
   rent_and_meals(facts) + min(facts.rates.care_price, facts.rates.care_ceiling)
 }
 
-spec fn price_of(facts: Facts, item: Item) -> Int {
-  match item {
+// The charges other than the invoice fee, which has terms of its own.
+spec type Service = rent | meals | care
+
+spec fn price_of(facts: Facts, service: Service) -> Int {
+  match service {
     :rent => facts.resident.rent
     :meals => facts.rates.meals_price
     :care => facts.rates.care_price
-    :invoice_fee => facts.rates.invoice_fee
   }
 }
 
-spec fn after_ceiling(facts: Facts, item: Item) -> Int {
-  if item == :care {
-    min(price_of(facts, item), facts.rates.care_ceiling)
+spec fn after_ceiling(facts: Facts, service: Service) -> Int {
+  if service == :care {
+    min(price_of(facts, service), facts.rates.care_ceiling)
   } else {
-    price_of(facts, item)
+    price_of(facts, service)
   }
 }
 
-// From here to `after_food`, the terms are for rent, meals and care, and never read the invoice
-// fee. What can't be paid from `spare` comes off care, then meals, then rent.
-spec fn after_means(facts: Facts, item: Item, spare: Int) -> Int {
-  reduced_earlier = match item {
-    :invoice_fee | :care => 0
+// What can't be paid from `spare` comes off care, then meals, then rent.
+spec fn after_means(facts: Facts, service: Service, spare: Int) -> Int {
+  reduced_earlier = match service {
+    :care => 0
     :meals => after_ceiling(facts, :care)
     :rent => after_ceiling(facts, :care) + after_ceiling(facts, :meals)
   }
 
   unpaid = max(cost_with_ceiling(facts) - spare - reduced_earlier, 0)
-  max(after_ceiling(facts, item) - unpaid, 0)
+  max(after_ceiling(facts, service) - unpaid, 0)
 }
 
-spec fn after_part_month(facts: Facts, item: Item, spare: Int) -> Int {
-  days = if item == :rent { facts.count_days().rent } else { facts.period.days_living_there() }
-  share_of(facts, after_means(facts, item, spare), days)
+spec fn after_part_month(facts: Facts, service: Service, spare: Int) -> Int {
+  days = if service == :rent { facts.count_days().rent } else { facts.period.days_living_there() }
+  share_of(facts, after_means(facts, service, spare), days)
 }
 
-spec fn after_days_away(facts: Facts, item: Item, spare: Int) -> Int {
-  days = if item == :rent { facts.count_days().rent } else { facts.count_days().meals_and_care }
-  share_of(facts, after_means(facts, item, spare), days)
+spec fn after_days_away(facts: Facts, service: Service, spare: Int) -> Int {
+  days = if service == :rent { facts.count_days().rent } else { facts.count_days().meals_and_care }
+  share_of(facts, after_means(facts, service, spare), days)
 }
 
 spec fn bill_before_food(facts: Facts, spare: Int) -> Int {
@@ -141,15 +142,15 @@ spec fn bill_within(facts: Facts, spare: Int) -> Int {
 }
 
 // What would eat into the food money comes off care, then meals, then rent.
-spec fn after_food(facts: Facts, item: Item, spare: Int) -> Int {
-  reduced_earlier = match item {
-    :invoice_fee | :care => 0
+spec fn after_food(facts: Facts, service: Service, spare: Int) -> Int {
+  reduced_earlier = match service {
+    :care => 0
     :meals => after_days_away(facts, :care, spare)
     :rent => after_days_away(facts, :care, spare) + after_days_away(facts, :meals, spare)
   }
 
   unpaid = max(bill_before_food(facts, spare) - bill_within(facts, spare) - reduced_earlier, 0)
-  max(after_days_away(facts, item, spare) - unpaid, 0)
+  max(after_days_away(facts, service, spare) - unpaid, 0)
 }
 
 spec fn bears_part_of_the_invoice_fee(facts: Facts) -> Bool {
@@ -252,40 +253,54 @@ pub proof fn each_calculation_is_priced_exactly(facts: Facts) {
   if assessment.other is some(other) { each_step_is_exact(facts, other.available()) }
 }
 
-// A lemma that ties the calculation's steps to the terms above, whatever the means are.
+// Ties the calculation's steps to the terms, whatever the means are.
 proof fn each_step_is_exact(facts: Facts, spare: Kronor) {
   spec steps = reduce(facts, BilledMonth(facts), spare)
-  spec affordable = steps.affordable
-  spec for_stay = steps.for_stay
-  spec prorated = steps.prorated
-  spec due = steps.due
-  claim every item: Item {
-    item == :invoice_fee or amount_of(affordable, item) == after_means(facts, item, spare)
+  claim steps.affordable.rent == after_means(facts, :rent, spare)
+  claim steps.affordable.meals == after_means(facts, :meals, spare)
+  claim steps.affordable.care == after_means(facts, :care, spare)
+  claim steps.affordable.for_invoice() == invoice_after_means(facts, spare)
+
+  claim steps.for_stay.rent == after_part_month(facts, :rent, spare)
+  claim steps.for_stay.meals == after_part_month(facts, :meals, spare)
+  claim steps.for_stay.care == after_part_month(facts, :care, spare)
+  claim steps.for_stay.for_invoice() == invoice_before_food(facts, spare)
+
+  claim steps.prorated.rent == after_days_away(facts, :rent, spare)
+  claim steps.prorated.meals == after_days_away(facts, :meals, spare)
+  claim steps.prorated.care == after_days_away(facts, :care, spare)
+  claim steps.prorated.for_invoice() == invoice_before_food(facts, spare)
+
+  claim steps.due.rent == after_food(facts, :rent, spare)
+  claim steps.due.meals == after_food(facts, :meals, spare)
+  claim steps.due.care == after_food(facts, :care, spare)
+  claim steps.due.for_invoice() == invoice_after_food(facts, spare)
+  claim steps.due.before_invoice_fee() == bill_within(facts, spare)
+}
+
+// The listed reductions are what those steps took off.
+proof fn the_lines_follow_the_steps(facts: Facts) {
+  spec statement = calculate(facts)
+  spec steps = reduce(facts, BilledMonth(facts), statement.means.available())
+  claim every line in statement.reductions {
+    line.amount > 0 and line.amount == taken_by_step(steps, line.reason, line.item)
   }
 
+  claim taken_for(statement.reductions, :means) == steps.capped.total() - steps.affordable.total()
+  claim taken_for(statement.reductions, :food) == steps.prorated.total() - steps.due.total()
+}
+
+proof fn each_step_takes_off_its_reduction(facts: Facts, spare: Kronor) {
+  require spare == spare_income(facts)
+
+  spec steps = reduce(facts, BilledMonth(facts), spare)
   claim every item: Item {
-    item == :invoice_fee or amount_of(for_stay, item) == after_part_month(facts, item, spare)
+    every reason: Reason {
+      taken_by_step(steps, reason, item) == reduction_of(facts, item, reason)
+    }
   }
 
-  claim every item: Item {
-    item == :invoice_fee or amount_of(prorated, item) == after_days_away(facts, item, spare)
-  }
-
-  claim every item: Item {
-    item == :invoice_fee or amount_of(due, item) == after_food(facts, item, spare)
-  }
-
-  claim due.before_invoice_fee() == bill_within(facts, spare)
-  claim affordable.for_invoice() == invoice_after_means(facts, spare)
-  claim for_stay.for_invoice() == invoice_before_food(facts, spare)
-  claim prorated.for_invoice() == invoice_before_food(facts, spare)
-  claim due.for_invoice() == invoice_after_food(facts, spare)
-
-  prove affordable.rent == after_means(facts, :rent, spare)
-  prove affordable.meals == after_means(facts, :meals, spare)
-  prove prorated.rent == after_days_away(facts, :rent, spare)
-  prove prorated.meals == after_days_away(facts, :meals, spare)
-  prove prorated.care == after_days_away(facts, :care, spare)
+  each_step_is_exact(facts, spare)
 }
 
 // Whatever a partner's income is, it never makes the resident pay more than a single person.
@@ -639,6 +654,7 @@ proof fn the_food_takes_off_the_excess(facts: Facts) {
       + invoice_before_food(facts, spare)
       - amount_due_from(facts, spare)
 
+  the_lines_follow_the_steps(facts)
   the_means_are_shown_truly(facts)
   each_step_is_exact(facts, means.assess(facts).used.available())
 }
@@ -723,8 +739,7 @@ pub proof fn the_means_take_off_what_cannot_be_paid(facts: Facts) {
 
   the_means_are_shown_truly(facts)
   each_step_is_exact(facts, statement.means.available())
-  spec steps = reduce(facts, BilledMonth(facts), statement.means.available())
-  prove taken_for(statement.reductions, :means) == steps.capped.total() - steps.affordable.total()
+  the_lines_follow_the_steps(facts)
 }
 
 // Otherwise a charge and its reduction could both be overstated, and the lines would still add up.
@@ -756,15 +771,23 @@ spec fn invoice_reduction(facts: Facts, reason: Reason) -> Int {
   }
 }
 
-spec fn reduction_of(facts: Facts, item: Item, reason: Reason) -> Int {
-  if item == :invoice_fee { return invoice_reduction(facts, reason) }
+spec fn service_reduction(facts: Facts, service: Service, reason: Reason) -> Int {
   spare = spare_income(facts)
   match reason {
-    :ceiling => price_of(facts, item) - after_ceiling(facts, item)
-    :means => after_ceiling(facts, item) - after_means(facts, item, spare)
-    :part_month => after_means(facts, item, spare) - after_part_month(facts, item, spare)
-    :days_away => after_part_month(facts, item, spare) - after_days_away(facts, item, spare)
-    :food => after_days_away(facts, item, spare) - after_food(facts, item, spare)
+    :ceiling => price_of(facts, service) - after_ceiling(facts, service)
+    :means => after_ceiling(facts, service) - after_means(facts, service, spare)
+    :part_month => after_means(facts, service, spare) - after_part_month(facts, service, spare)
+    :days_away => after_part_month(facts, service, spare) - after_days_away(facts, service, spare)
+    :food => after_days_away(facts, service, spare) - after_food(facts, service, spare)
+  }
+}
+
+spec fn reduction_of(facts: Facts, item: Item, reason: Reason) -> Int {
+  match item {
+    :rent => service_reduction(facts, :rent, reason)
+    :meals => service_reduction(facts, :meals, reason)
+    :care => service_reduction(facts, :care, reason)
+    :invoice_fee => invoice_reduction(facts, reason)
   }
 }
 
@@ -774,8 +797,9 @@ pub proof fn each_reduction_is_exact(facts: Facts) {
     line.amount > 0 and line.amount == reduction_of(facts, line.item, line.reason)
   }
 
-  each_step_is_exact(facts, statement.means.available())
   the_means_are_shown_truly(facts)
+  the_lines_follow_the_steps(facts)
+  each_step_takes_off_its_reduction(facts, statement.means.available())
 }
 
 pub proof fn reductions_are_listed_once_and_in_order(facts: Facts) {
