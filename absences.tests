@@ -1,8 +1,8 @@
+import ./tests/helpers/households { on }
+
 // Few days are drawn, so that absences often touch and overlap.
 type Day = Int where 1 <= it <= 12
 data Drawn { from: Day, length: Int where 0 <= it <= 3 }
-
-fn on(day: Int) -> Date { Date.of(2027, 4, day) else panic("it's a date") }
 
 // A length of zero stands for an absence that hasn't ended.
 fn Drawn.absence(self) -> Absence {

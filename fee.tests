@@ -1,46 +1,49 @@
-import time { Date }
+// Worked cases of what `calculate` returns.
+import time { YearMonth }
 import ./absences { Absence }
-import ./facts { Home, Partner, Rates, Relation, Resident }
-
-const period = Period { month: time.YearMonth { year: 2027, month: 4 } }
-
-const rates = Rates {
-  meals_price: 4000,
-  care_price: 3000,
-  care_ceiling: 2660,
-  personal_allowance: 5000,
-  partner_allowance: 7300,
+import ./facts { Rates }
+import ./tests/helpers/households {
+  Household, april, january, may, on, partner_at_home, partner_in_care, round_figures,
 }
 
-// Rent and meals come to 11,000, so with the allowance, care starts at an income of 16,000.
-fn single(income: Kronor) -> Facts {
-  Facts { period, resident: Resident { income, rent: 7000 }, rates }
+const above_ceiling = Reduction { item: :care, reason: :ceiling, amount: 440 }
+
+fn lines_for(statement: Statement, reason: Reason) -> List<(Item, Int)> {
+  statement.reductions.filter(line => line.reason == reason).map(line => (line.item, line.amount))
+}
+
+fn for_food(statement: Statement) -> List<(Item, Int)> { lines_for(statement, :food) }
+
+fn off_invoice_fee(statement: Statement) -> List<(Reason, Int)> {
+  statement.reductions
+    .filter(line => line.item == :invoice_fee)
+    .map(line => (line.reason, line.amount))
 }
 
 test "a price that's no higher than the ceiling determines the fee" {
   care_price: Kronor = each(0, 2000, 2660)
-  statement = calculate(Facts { ..single(30_000), rates: Rates { ..rates, care_price } })
+  statement = Household { ..round_figures, income: 30_000, care_price }.statement()
   expect statement.determined_by == :price
   expect statement.reductions.is_empty()
   expect statement.amount_due == 11_000 + care_price
 }
 
 test "the ceiling determines the fee of a resident who can just afford it" {
-  statement = calculate(single(18_660))
+  statement = Household { ..round_figures, income: 18_660 }.statement()
   expect statement.determined_by == :ceiling
   expect statement.reductions == [Reduction { item: :care, reason: :ceiling, amount: 340 }]
   expect statement.amount_due == 13_660
 }
 
 test "with one krona less, the means determine it" {
-  statement = calculate(single(18_659))
+  statement = Household { ..round_figures, income: 18_659 }.statement()
   expect statement.determined_by == :means
   expect statement.available_for_care == 2659
   expect statement.due == Charges { rent: 7000, meals: 4000, care: 2659 }
 }
 
 test "reductions are listed in the order that they're made" {
-  statement = calculate(single(11_500))
+  statement = Household { ..round_figures, income: 11_500 }.statement()
   expect statement.reductions == [
     Reduction { item: :care, reason: :ceiling, amount: 340 },
     Reduction { item: :care, reason: :means, amount: 2660 },
@@ -51,16 +54,22 @@ test "reductions are listed in the order that they're made" {
 }
 
 test "nothing is due from an income that doesn't exceed the allowance" {
-  expect calculate(single(each(0, 4999, 5000))).amount_due == 0
+  expect Household { ..round_figures, income: each(0, 4999, 5000) }.statement().amount_due == 0
 }
 
 test "a former home and extra costs are protected" {
-  resident = Resident { income: 20_000, rent: 7000, former_home_cost: 2500, extra_costs: 600 }
-  expect calculate(Facts { period, resident, rates }).due.care == 900
+  household = Household {
+    ..round_figures,
+    income: 20_000,
+    former_home_cost: 2500,
+    extra_costs: 600,
+  }
+
+  expect household.statement().due.care == 900
 }
 
 test "days away are taken off the fee that the means allow" {
-  statement = calculate(Facts { ..single(17_500), period: Period { ..period, days_away: 10 } })
+  statement = Household { ..round_figures, income: 17_500, days_away: 10 }.statement()
   expect statement.determined_by == :means
   expect statement.reductions.last_items(2) == [
     Reduction { item: :care, reason: :days_away, amount: 500 },
@@ -71,32 +80,26 @@ test "days away are taken off the fee that the means allow" {
 
 test "28 days are the whole of February, except in a leap year" {
   (year, meals) = each((2027, 0), (2028, 137), (2100, 0), (2400, 137))
-  february = Period { month: time.YearMonth { year, month: 2 }, days_away: 28 }
-  expect calculate(Facts { ..single(30_000), period: february }).due.meals == meals
+  february = YearMonth { year, month: 2 }
+  household = Household { ..round_figures, month: february, days_away: 28, income: 30_000 }
+  expect household.statement().due.meals == meals
 }
 
-// This partner needs 13,300.
-fn partner_at_home(relation: Relation, income: Kronor) -> Partner {
-  Partner { relation, income, lives: :at_home(Home { housing_cost: 6000 }) }
-}
-
+// With a housing cost of 6,000, a partner at home needs 13,300.
 test "what a partner at home lacks is set aside before any charge" {
   (income, amount_due) = each((13_300, 13_000), (13_299, 12_999), (9000, 8700), (0, 0))
-  facts = Facts { ..single(18_000), partner: partner_at_home(:cohabiting, income) }
-  expect calculate(facts).amount_due == amount_due
+  partner = partner_at_home(:cohabiting, income, housing_cost: 6000)
+  expect Household { ..round_figures, income: 18_000, partner }.statement().amount_due == amount_due
 }
 
 test "nothing is set aside for a partner in a care home" {
-  facts = Facts {
-    ..single(18_000),
-    partner: Partner { relation: :cohabiting, income: 0, lives: :in_care },
-  }
-
-  expect calculate(facts).amount_due == 13_000
+  partner = partner_in_care(:cohabiting, 0)
+  expect Household { ..round_figures, income: 18_000, partner }.statement().amount_due == 13_000
 }
 
 test "the spouse with more income is counted as having half of the joint income" {
-  statement = calculate(Facts { ..single(20_001), partner: partner_at_home(:married, 14_000) })
+  partner = partner_at_home(:married, 14_000, housing_cost: 6000)
+  statement = Household { ..round_figures, income: 20_001, partner }.statement()
   expect statement.means.calculation == :half_of_joint_income
   expect statement.means.income == 17_000
   expect statement.amount_due == 12_000
@@ -104,71 +107,58 @@ test "the spouse with more income is counted as having half of the joint income"
 }
 
 test "the spouse with less income, or the same, is counted on their own" {
-  spouse = partner_at_home(:married, each(17_000, 17_001, 40_000))
-  statement = calculate(Facts { ..single(17_000), partner: spouse })
+  partner = partner_at_home(:married, each(17_000, 17_001, 40_000), housing_cost: 6000)
+  statement = Household { ..round_figures, income: 17_000, partner }.statement()
   expect statement.means.calculation == :own_income
   expect statement.amount_due == 12_000
 }
 
 test "cohabitants can't share their incomes" {
-  statement = calculate(Facts { ..single(20_001), partner: partner_at_home(:cohabiting, 14_000) })
+  partner = partner_at_home(:cohabiting, 14_000, housing_cost: 6000)
+  statement = Household { ..round_figures, income: 20_001, partner }.statement()
   expect statement.amount_due == 13_660
   expect statement.due_by_other_calculation is none
 }
 
 test "a spouse at home is protected when half of the joint income isn't enough for them" {
-  statement = calculate(Facts { ..single(20_000), partner: partner_at_home(:married, 4000) })
+  partner = partner_at_home(:married, 4000, housing_cost: 6000)
+  statement = Household { ..round_figures, income: 20_000, partner }.statement()
   expect statement.amount_due == 24_000 - 13_300 - 5000
   expect statement.due_by_other_calculation == statement.amount_due
 }
 
 test "the other calculation has the same protected costs and days away" {
-  statement = calculate(Facts {
-    period: Period { ..period, days_away: 15 },
-    resident: Resident { income: 20_000, rent: 7000, former_home_cost: 2500, extra_costs: 600 },
-    partner: partner_at_home(:married, 14_000),
-    rates,
-  })
+  statement = Household {
+    ..round_figures,
+    days_away: 15,
+    income: 20_000,
+    former_home_cost: 2500,
+    extra_costs: 600,
+    partner: partner_at_home(:married, 14_000, housing_cost: 6000),
+  }.statement()
 
   expect statement.amount_due == 7000 + 1900 / 2
   expect statement.due_by_other_calculation == 7000 + 4000 / 2 + 900 / 2
 }
 
-// With these rates, the ceiling always takes 440 off care, and the rent takes an income of 11,700.
-fn away(month: time.YearMonth, days_away: Int, income: Kronor, food: Kronor = 0) -> Facts {
-  Facts {
-    period: Period { month, days_away },
-    resident: Resident { income, rent: 6800 },
-    rates: Rates {
-      meals_price: 4200,
-      care_price: 3100,
-      care_ceiling: 2660,
-      personal_allowance: 4900,
-      partner_allowance: 7300,
-      food_allowance: food,
-    },
-  }
-}
-
-const january = time.YearMonth { year: 2027, month: 1 }
-const april = time.YearMonth { year: 2027, month: 4 }
-const above_ceiling = Reduction { item: :care, reason: :ceiling, amount: 440 }
-
 test "in a month wholly away, the price is named if the whole rent is due" {
-  statement = calculate(away(april, 30, income: each(17_000, 40_000, 11_700)))
+  income: Kronor = each(17_000, 40_000, 11_700)
+  statement = Household { days_away: 30, income, food_allowance: 0, waiting_days: 0 }.statement()
   expect statement.amount_due == 6800
   expect statement.determined_by == :price
 }
 
 test "in a month wholly away, the means are named if they lowered the rent" {
   (income, amount_due) = each((11_000, 6100), (11_699, 6799))
-  statement = calculate(away(april, 30, income))
+  statement = Household { days_away: 30, income, food_allowance: 0, waiting_days: 0 }.statement()
   expect statement.amount_due == amount_due
   expect statement.determined_by == :means
 }
 
 test "a month wholly away still lists what the ceiling and the means took off" {
-  expect calculate(away(april, 30, income: 17_000)).reductions == [
+  statement =
+    Household { days_away: 30, income: 17_000, food_allowance: 0, waiting_days: 0 }.statement()
+  expect statement.reductions == [
     above_ceiling,
     Reduction { item: :care, reason: :means, amount: 1560 },
     Reduction { item: :care, reason: :days_away, amount: 1100 },
@@ -177,19 +167,15 @@ test "a month wholly away still lists what the ceiling and the means took off" {
 }
 
 test "with one day at the home, what determined the full month's fee is named" {
-  statement = calculate(away(april, 29, income: 17_000))
+  statement =
+    Household { days_away: 29, income: 17_000, food_allowance: 0, waiting_days: 0 }.statement()
   expect statement.amount_due == 6976
   expect statement.determined_by == :means
 }
 
-fn lines_for(statement: Statement, reason: Reason) -> List<(Item, Int)> {
-  statement.reductions.filter(line => line.reason == reason).map(line => (line.item, line.amount))
-}
-
-fn for_food(statement: Statement) -> List<(Item, Int)> { lines_for(statement, :food) }
-
 test "a resident whose meals are already free gets the food money off the rent" {
-  statement = calculate(away(january, 14, income: 11_700, food: 2400))
+  statement =
+    Household { month: january, days_away: 14, income: 11_700, waiting_days: 0 }.statement()
   expect statement.protected_for_food == 1084
   expect statement.reductions == [
     above_ceiling,
@@ -201,14 +187,21 @@ test "a resident whose meals are already free gets the food money off the rent" 
 }
 
 test "there's no food money with no days away, or with no food allowance" {
-  (days_away, food) = each((0, 2400), (14, 0))
-  statement = calculate(away(january, days_away, income: 11_700, food))
+  (days_away, food_allowance) = each((0, 2400), (14, 0))
+  statement = Household {
+    month: january,
+    days_away,
+    income: 11_700,
+    food_allowance,
+    waiting_days: 0,
+  }.statement()
+
   expect statement.protected_for_food == 0
   expect statement.amount_due == 6800
 }
 
 test "a resident who gets enough back for the days away gets nothing more" {
-  statement = calculate(away(april, 10, income: 18_560, food: 2400))
+  statement = Household { days_away: 10, income: 18_560, waiting_days: 0 }.statement()
   expect statement.protected_for_food == 800
   expect for_food(statement).is_empty()
   expect statement.amount_due == 11_373
@@ -217,7 +210,8 @@ test "a resident who gets enough back for the days away gets nothing more" {
 }
 
 test "a reduction for food comes off care first, and names the means" {
-  statement = calculate(away(april, 10, income: 18_560, food: 9000))
+  statement =
+    Household { days_away: 10, income: 18_560, food_allowance: 9000, waiting_days: 0 }.statement()
   expect statement.protected_for_food == 3000
   expect for_food(statement) == [(:care, 713)]
   expect statement.amount_due == 10_660
@@ -226,18 +220,18 @@ test "a reduction for food comes off care first, and names the means" {
 }
 
 test "in a month wholly away, the price is named if the rent leaves the food money" {
-  enough = calculate(away(april, 30, income: 14_100, food: 2400))
+  enough = Household { days_away: 30, income: 14_100, waiting_days: 0 }.statement()
   expect enough.amount_due == 6800
   expect enough.determined_by == :price
 
-  short = calculate(away(april, 30, income: 14_099, food: 2400))
+  short = Household { days_away: 30, income: 14_099, waiting_days: 0 }.statement()
   expect for_food(short) == [(:rent, 1)]
   expect short.amount_due == 6799
   expect short.determined_by == :means
 }
 
 test "nothing is due if the food money is more than what's left" {
-  statement = calculate(away(april, 15, income: 5500, food: 2400))
+  statement = Household { days_away: 15, income: 5500, waiting_days: 0 }.statement()
   expect statement.protected_for_food == 1200
   expect for_food(statement) == [(:rent, 600)]
   expect statement.amount_due == 0
@@ -245,13 +239,8 @@ test "nothing is due if the food money is more than what's left" {
 
 test "both of the spouses' calculations protect the food money" {
   (income, spouse_income, by_own_income) = each((16_000, 12_000, 6800), (14_050, 13_950, 6750))
-  spouse = Partner {
-    relation: :married,
-    income: spouse_income,
-    lives: :at_home(Home { housing_cost: 6200 }),
-  }
-
-  statement = calculate(Facts { ..away(april, 30, income, food: 2400), partner: spouse })
+  partner = partner_at_home(:married, spouse_income)
+  statement = Household { days_away: 30, income, partner, waiting_days: 0 }.statement()
   expect statement.means.calculation == :half_of_joint_income
   expect statement.means.available() == 9100
   expect for_food(statement) == [(:rent, 100)]
@@ -260,15 +249,8 @@ test "both of the spouses' calculations protect the food money" {
   expect statement.due_by_other_calculation == by_own_income
 }
 
-fn on(day: Int, month: Int = 4) -> Date { Date.of(2027, month, day) else panic("it's a date") }
-
-fn during(stay: Period, income: Kronor = 25_000) -> Facts {
-  facts = away(april, 0, income, food: 2400)
-  Facts { ..facts, period: stay, rates: Rates { ..facts.rates, waiting_days: 3 } }
-}
-
 test "the month of moving in is charged from that day" {
-  statement = calculate(during(Period { month: april, moved_in: on(21) }))
+  statement = Household { moved_in: on(21) }.statement()
   expect statement.reductions == [
     above_ceiling,
     Reduction { item: :care, reason: :part_month, amount: 1774 },
@@ -282,19 +264,17 @@ test "the month of moving in is charged from that day" {
 }
 
 test "the month after moving in is charged in full" {
-  may = time.YearMonth { year: 2027, month: 5 }
-  statement = calculate(during(Period { month: may, moved_in: on(21) }))
+  statement = Household { month: may, moved_in: on(21) }.statement()
   expect statement.amount_due == 13_660
   expect statement.protected_for_food == 0
 }
 
 test "the month of moving out is charged through that day" {
-  expect calculate(during(Period { month: april, moved_out: on(20) })).amount_due == 9106
+  expect Household { moved_out: on(20) }.statement().amount_due == 9106
 }
 
 test "rent runs until the room is cleared, and the days after moving out get food money" {
-  stay = Period { month: april, moved_out: on(10), room_cleared: on(30) }
-  statement = calculate(during(stay, income: 12_700))
+  statement = Household { moved_out: on(10), room_cleared: on(30), income: 12_700 }.statement()
   expect lines_for(statement, :means) == [(:care, 2660), (:meals, 3200)]
   expect lines_for(statement, :part_month) == [(:meals, 667)]
   expect statement.protected_for_food == 1600
@@ -303,15 +283,14 @@ test "rent runs until the room is cleared, and the days after moving out get foo
 }
 
 test "the days after a death get no food money" {
-  stay = Period { month: april, died: on(10), room_cleared: on(30) }
-  statement = calculate(during(stay, income: 12_700))
+  statement = Household { died: on(10), room_cleared: on(30), income: 12_700 }.statement()
   expect statement.protected_for_food == 0
   expect statement.amount_due == 7133
 }
 
 test "in a month with only rent, the price is named if its days' share is due" {
-  stay = Period { month: april, died: on(25, month: 3), room_cleared: on(8) }
-  statement = calculate(during(stay, income: 17_000))
+  household = Household { died: on(25, month: 3), room_cleared: on(8), income: 17_000 }
+  statement = household.statement()
   expect lines_for(statement, :ceiling) == [(:care, 440)]
   expect lines_for(statement, :means) == [(:care, 1560)]
   expect lines_for(statement, :part_month) == [(:care, 1100), (:meals, 4200), (:rent, 4987)]
@@ -325,14 +304,18 @@ test "in a month with only rent, the price is named if its days' share is due" {
     (11_699, 1813, Determiner.price),
   )
 
-  poorer = calculate(during(stay, income))
+  poorer = Household { ..household, income }.statement()
   expect poorer.amount_due == amount_due
   expect poorer.determined_by == named
 }
 
 test "a whole month after moving out gets the whole food allowance" {
-  stay = Period { month: april, moved_out: on(25, month: 3), room_cleared: on(5, month: 5) }
-  statement = calculate(during(stay, income: 12_700))
+  statement = Household {
+    moved_out: on(25, month: 3),
+    room_cleared: on(5, month: 5),
+    income: 12_700,
+  }.statement()
+
   expect statement.protected_for_food == 2400
   expect statement.amount_due == 5400
   expect statement.determined_by == :means
@@ -340,7 +323,7 @@ test "a whole month after moving out gets the whole food allowance" {
 
 // Taking the days away from the part month's 1,241 would leave 797 of care.
 test "days away in a part month are a share of the full month" {
-  statement = calculate(during(Period { month: april, moved_in: on(17), days_away: 5 }))
+  statement = Household { moved_in: on(17), days_away: 5 }.statement()
   expect lines_for(statement, :days_away) == [(:care, 443), (:meals, 700)]
   expect statement.due == Charges { rent: 3173, meals: 1260, care: 798 }
   expect statement.protected_for_food == 1680
@@ -358,12 +341,9 @@ test "a month that's split by a move never costs more than the whole" (facts: Fa
   }
 }
 
-fn absent(absences: List<Absence>) -> Statement {
-  calculate(during(Period { month: april, absences }))
-}
-
 test "the first days of an absence are charged for, and get food money" {
-  statement = absent([Absence { from: on(5), to: on(14), reason: :other }])
+  visit = Absence { from: on(5), to: on(14), reason: :other }
+  statement = Household { absences: [visit] }.statement()
   expect statement.days() == Days { rent: 30, meals_and_care: 23, away: 10, waiting: 3 }
   expect lines_for(statement, :days_away) == [(:care, 621), (:meals, 980)]
   expect statement.protected_for_food == 800
@@ -371,32 +351,37 @@ test "the first days of an absence are charged for, and get food money" {
 }
 
 test "days in hospital and a plain days_away have no waiting" {
-  expect absent([Absence { from: on(5), to: on(14), reason: :hospital }]).amount_due == 11_373
-  expect calculate(during(Period { month: april, days_away: 10 })).amount_due == 11_373
+  in_hospital = Absence { from: on(5), to: on(14), reason: :hospital }
+  expect Household { absences: [in_hospital] }.statement().amount_due == 11_373
+  expect Household { days_away: 10 }.statement().amount_due == 11_373
 }
 
 test "absences that touch form one run, whatever their reasons and order" {
-  statement = absent([
+  absences: List<Absence> = [
     Absence { from: on(7), to: on(10), reason: :other },
     Absence { from: on(5), to: on(6), reason: :hospital },
-  ])
+  ]
 
+  statement = Household { absences }.statement()
   expect statement.days() == Days { rent: 30, meals_and_care: 25, away: 6, waiting: 1 }
   expect statement.amount_due == 12_516
 }
 
 test "a day at the home between two absences starts the waiting again" {
-  expect absent([
+  absences: List<Absence> = [
     Absence { from: on(1), to: on(5), reason: :other },
     Absence { from: on(7), to: on(10), reason: :other },
-  ]).days().waiting == 6
+  ]
+
+  expect Household { absences }.statement().days().waiting == 6
 }
 
 test "waiting days are counted from a start in an earlier month" {
   (from, waiting, amount_due, named) =
     each((30, 1, 7028, Determiner.ceiling), (29, 0, 6800, Determiner.price))
 
-  statement = absent([Absence { from: on(from, month: 3), reason: :other }])
+  visit = Absence { from: on(from, month: 3), reason: :other }
+  statement = Household { absences: [visit] }.statement()
   expect statement.days() == Days { rent: 30, meals_and_care: waiting, away: 30, waiting }
   expect statement.amount_due == amount_due
   expect statement.determined_by == named
@@ -404,17 +389,16 @@ test "waiting days are counted from a start in an earlier month" {
 
 test "an absence that began before moving in is away from that day, and waits from its start" {
   absences: List<Absence> = [Absence { from: on(19), to: on(25), reason: :other }]
-  expect calculate(during(Period { month: april, moved_in: on(21), absences })).days()
+  expect Household { moved_in: on(21), absences }.statement().days()
     == Days { rent: 10, meals_and_care: 6, away: 5, waiting: 1 }
 }
 
 test "the longest wait reaches back a year, through absences that ended long ago" {
-  start = Date.of(2026, 4, 11) else panic("it's a date")
   stay = Period {
     month: april,
     absences: [
       Absence { from: on(1, month: 1), reason: :other },
-      Absence { from: start, to: on(1, month: 1).plus_days(-1), reason: :hospital },
+      Absence { from: on(11, year: 2026), to: on(1, month: 1).plus_days(-1), reason: :hospital },
     ],
   }
 
@@ -422,21 +406,15 @@ test "the longest wait reaches back a year, through absences that ended long ago
 }
 
 test "a married resident moves in, goes to hospital and dies in one month" {
-  stay = Period {
-    month: april,
+  statement = Household {
     moved_in: on(4),
     died: on(20),
     room_cleared: on(27),
     absences: [Absence { from: on(14), reason: :hospital }],
-  }
+    income: 21_000,
+    partner: partner_at_home(:married, 13_000),
+  }.statement()
 
-  spouse = Partner {
-    relation: :married,
-    income: 13_000,
-    lives: :at_home(Home { housing_cost: 6200 }),
-  }
-
-  statement = calculate(Facts { ..during(stay, income: 21_000), partner: spouse })
   expect statement.days() == Days { rent: 24, meals_and_care: 10, away: 7, waiting: 0 }
   expect statement.means.calculation == :half_of_joint_income
   expect lines_for(statement, :ceiling) == [(:care, 440)]
@@ -449,19 +427,8 @@ test "a married resident moves in, goes to hospital and dies in one month" {
   expect statement.due_by_other_calculation == 7726
 }
 
-fn on_paper(facts: Facts) -> Statement {
-  calculate(Facts { ..facts, rates: Rates { ..facts.rates, invoice_fee: 45 } })
-}
-
-fn off_invoice_fee(statement: Statement) -> List<(Reason, Int)> {
-  statement.reductions
-    .filter(line => line.item == :invoice_fee)
-    .map(line => (line.reason, line.amount))
-}
-
 test "the invoice fee is the last charge, and is outside the ceiling" {
-  facts = during(Period { month: april })
-  statement = on_paper(facts)
+  statement = Household { invoice_fee: 45 }.statement()
   expect statement.charges.map(line => line.item) == [:rent, :meals, :care, :invoice_fee]
   expect statement.charges.last() == Charge { item: :invoice_fee, amount: 45 }
   expect statement.reductions == [above_ceiling]
@@ -470,25 +437,20 @@ test "the invoice fee is the last charge, and is outside the ceiling" {
   expect statement.due == Charges { rent: 6800, meals: 4200, care: 2660, invoice_fee: 45 }
   expect statement.available_for_care == 9100
 
-  cheaper = on_paper(Facts { ..facts, rates: Rates { ..facts.rates, care_price: 2000 } })
+  cheaper = Household { care_price: 2000, invoice_fee: 45 }.statement()
   expect cheaper.amount_due == 13_045
   expect cheaper.determined_by == :price
 }
 
 test "days away don't lower the invoice fee" {
-  statement = on_paper(during(Period { month: april, days_away: 10 }))
+  statement = Household { days_away: 10, invoice_fee: 45 }.statement()
   expect lines_for(statement, :days_away) == [(:care, 887), (:meals, 1400)]
   expect statement.amount_due == 11_418
 }
 
 test "both of the spouses' calculations have the invoice fee" {
-  spouse = Partner {
-    relation: :married,
-    income: 20_000,
-    lives: :at_home(Home { housing_cost: 6200 }),
-  }
-
-  statement = on_paper(Facts { ..during(Period { month: april }, income: 30_000), partner: spouse })
+  partner = partner_at_home(:married, 20_000)
+  statement = Household { income: 30_000, partner, invoice_fee: 45 }.statement()
   expect statement.means.calculation == :half_of_joint_income
   expect statement.amount_due == 13_705
   expect statement.due_by_other_calculation == 13_705
@@ -496,25 +458,33 @@ test "both of the spouses' calculations have the invoice fee" {
 
 test "the invoice fee never takes the personal allowance" {
   (income, waived, amount_due) = each((18_604, 1, 13_704), (18_560, 45, 13_660), (4900, 45, 0))
-  statement = on_paper(during(Period { month: april }, income))
+  statement = Household { income, invoice_fee: 45 }.statement()
   expect off_invoice_fee(statement) == [(:means, waived)]
   expect statement.amount_due == amount_due
   expect statement.determined_by == :means
 }
 
 test "a resident who can just afford the invoice fee pays it" {
-  statement = on_paper(during(Period { month: april }, income: 18_605))
+  statement = Household { income: 18_605, invoice_fee: 45 }.statement()
   expect statement.amount_due == 13_705
   expect statement.determined_by == :ceiling
 }
 
 test "the invoice fee never takes what a partner at home needs" {
-  statement = on_paper(Facts { ..single(18_680), partner: partner_at_home(:cohabiting, 13_290) })
+  partner = partner_at_home(:cohabiting, 13_290, housing_cost: 6000)
+  statement = Household { ..round_figures, income: 18_680, partner, invoice_fee: 45 }.statement()
   expect statement.due.invoice_fee == 10
 }
 
 test "the invoice fee never takes the food money" {
-  statement = on_paper(away(april, 10, income: 19_293, food: 9000))
+  statement = Household {
+    days_away: 10,
+    income: 19_293,
+    food_allowance: 9000,
+    waiting_days: 0,
+    invoice_fee: 45,
+  }.statement()
+
   expect for_food(statement) == [(:invoice_fee, 25)]
   expect statement.amount_due == 19_293 - 4900 - 3000
   expect statement.determined_by == :means
@@ -530,36 +500,36 @@ test "the invoice fee changes nothing else that's due, nor the means" (facts: Fa
 }
 
 test "the two parts of a month that's split by a move share one invoice fee" {
-  first = on_paper(during(Period { month: april, moved_out: on(15), room_cleared: on(20) }))
-  second = on_paper(during(Period { month: april, moved_in: on(21) }))
+  first = Household { moved_out: on(15), room_cleared: on(20), invoice_fee: 45 }.statement()
+  second = Household { moved_in: on(21), invoice_fee: 45 }.statement()
   expect off_invoice_fee(first) == [(:part_month, 15)]
   expect off_invoice_fee(second) == [(:part_month, 30)]
   expect second.determined_by == :ceiling
 }
 
 test "a move doesn't bring back an invoice fee that the whole month would have waived" {
-  statement = on_paper(during(Period { month: april, moved_in: on(21) }, income: 18_560))
+  statement = Household { moved_in: on(21), income: 18_560, invoice_fee: 45 }.statement()
   expect off_invoice_fee(statement) == [(:means, 45)]
 }
 
 test "the invoice fee is whole if no other statement can charge for the month" {
   stay = each(
-    Period { month: april, died: on(20) },
-    Period { month: april, died: on(25, month: 3), room_cleared: on(8) },
-    Period { month: april, moved_in: on(1), moved_out: on(10), room_cleared: on(30) },
+    Household { died: on(20) },
+    Household { died: on(25, month: 3), room_cleared: on(8) },
+    Household { moved_in: on(1), moved_out: on(10), room_cleared: on(30) },
   )
 
-  expect on_paper(during(stay)).due.invoice_fee == 45
+  expect Household { ..stay, invoice_fee: 45 }.statement().due.invoice_fee == 45
 }
 
 test "the invoice fee is paid from what the days take off, even if the means lowered the rest" {
   (stay, amount_due) = each(
-    (Period { month: april, days_away: 10 }, 10_333),
-    (Period { month: april, days_away: 30 }, 6800),
-    (Period { month: april, died: on(20) }, 8066),
+    (Household { days_away: 10 }, 10_333),
+    (Household { days_away: 30 }, 6800),
+    (Household { died: on(20) }, 8066),
   )
 
-  statement = on_paper(during(stay, income: 17_000))
+  statement = Household { ..stay, income: 17_000, invoice_fee: 45 }.statement()
   expect off_invoice_fee(statement).is_empty()
   expect statement.amount_due == amount_due + 45
 }
@@ -573,7 +543,14 @@ test "with only rent charged, the means are named for part of the invoice fee, b
     (11_699, 6799, Determiner.means),
   )
 
-  statement = on_paper(away(april, 30, income))
+  statement = Household {
+    days_away: 30,
+    income,
+    food_allowance: 0,
+    waiting_days: 0,
+    invoice_fee: 45,
+  }.statement()
+
   expect statement.amount_due == amount_due
   expect statement.determined_by == named
 }

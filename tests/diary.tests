@@ -4,8 +4,9 @@ import fee
 import random
 import time { Date, YearMonth }
 import fee/absences { Absence, AwayFor }
-import fee/facts { Days, Facts, Period, Rates, Resident }
+import fee/facts { Days }
 import fee/wording
+import ./helpers/households { Household }
 
 // Days are numbered from the first of the month, which is day 0.
 const diary_start = -12
@@ -83,31 +84,21 @@ fn Story.joined(self, diary: Diary) -> List<Absence> {
 
 fn Story.statement(self, absences: List<Absence>) -> fee.Statement {
   last = @date(@last_there())
-  fee.calculate(Facts {
-    period: Period {
-      month: @year_month(),
-      moved_in: if @moved_in is none { none } else { @date(@first_there()) },
-      moved_out: if @ending == :moves_out { last } else { none },
-      died: if @ending == :dies { last } else { none },
-      room_cleared: if @last_of_rent() == @last_there() or @ending == :stays {
-        none
-      } else {
-        @date(@last_of_rent())
-      },
-      absences,
+  Household {
+    month: @year_month(),
+    moved_in: if @moved_in is none { none } else { @date(@first_there()) },
+    moved_out: if @ending == :moves_out { last } else { none },
+    died: if @ending == :dies { last } else { none },
+    room_cleared: if @last_of_rent() == @last_there() or @ending == :stays {
+      none
+    } else {
+      @date(@last_of_rent())
     },
-    resident: Resident { income: @income_in_hundreds * 100, rent: 6800 },
-    rates: Rates {
-      meals_price: 4200,
-      care_price: 3100,
-      care_ceiling: 2660,
-      personal_allowance: 4900,
-      partner_allowance: 7300,
-      food_allowance: 2400,
-      waiting_days: @waiting_days,
-      invoice_fee: @invoice_fee,
-    },
-  })
+    absences,
+    income: @income_in_hundreds * 100,
+    waiting_days: @waiting_days,
+    invoice_fee: @invoice_fee,
+  }.statement()
 }
 
 test "the days and the food money are those of a walk through the diary" (story: Story) {

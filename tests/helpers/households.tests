@@ -42,6 +42,17 @@ pub data Household {
   invoice_fee: Kronor = 0,
 }
 
+// For sums that are easy to follow. Rent and meals come to 11,000, so with the allowance, care
+// starts at an income of 16,000.
+pub const round_figures = Household {
+  rent: 7000,
+  meals_price: 4000,
+  care_price: 3000,
+  personal_allowance: 5000,
+  food_allowance: 0,
+  waiting_days: 0,
+}
+
 pub fn Household.facts(self) -> Facts {
   Facts {
     period: Period {
