@@ -1,33 +1,21 @@
 import time { Date, YearMonth }
 import ./absences { Absence, AwayFor }
 import ./charges { Charges, Kronor }
-import ./facts { Days, Facts, Home, Partner, Rates, Relation, Residence, Resident }
-import ./tests/helpers/households { Household, may, on, partner_at_home, partner_in_care }
+import ./facts { Days, Facts, Home, Partner, Relation, Residence }
+import ./tests/helpers/households {
+  Household, april, january, may, on, partner_at_home, partner_in_care, round_figures,
+}
 import ./tests/helpers/pages {
   expect_due_and_ending, expect_sums_to_hold, in_kronor, income_warning, printed_amount,
   printed_total, rent_warning, waiting_warning,
 }
 
-const month = time.YearMonth { year: 2027, month: 1 }
-
-fn single(income: Kronor, care_price: Kronor = 3000) -> Facts {
-  Facts {
-    period: Period { month },
-    resident: Resident { income, rent: 7000 },
-    rates: Rates {
-      meals_price: 4000,
-      care_price,
-      care_ceiling: 2660,
-      personal_allowance: 5000,
-      partner_allowance: 7300,
-    },
-  }
-}
+const round_january = Household { ..round_figures, month: january }
 
 fn text_for(facts: Facts) -> Text { render(fee.calculate(facts)) }
 
 test "a statement shows the bill, the means and what determined the fee" {
-  expect text_for(single(15_000)) == """
+  expect Household { ..round_january, income: 15_000 }.page() == """
     Care home fee for January 2027
 
     Charges
@@ -54,55 +42,47 @@ test "a statement shows the bill, the means and what determined the fee" {
 }
 
 test "the price and the ceiling are named when they determine the fee" {
-  expect text_for(single(30_000)).contains("The ceiling determined the fee")
-  expect text_for(single(30_000, care_price: 2000)).contains("The price determined the fee")
-  expect not text_for(single(30_000, care_price: 2000)).contains("Reductions")
+  well_off = Household { ..round_january, income: 30_000 }
+  expect well_off.page().contains("The ceiling determined the fee")
+
+  cheaper = Household { ..well_off, care_price: 2000 }.page()
+  expect cheaper.contains("The price determined the fee")
+  expect not cheaper.contains("Reductions")
 }
 
 test "the price has a sentence of its own in a month wholly away, even if the rent is zero" {
   (income, rent, warning) =
     each((17_000, 7000, ""), (40_000, 7000, ""), (0, 0, "{income_warning(5000)}\n"))
 
-  period = Period { month, days_away: 31 }
   sentence = "The price determined the fee: you were away all month, so only the rent is due."
-  expect text_for(Facts { ..single(0), period, resident: Resident { income, rent } })
+  expect Household { ..round_january, days_away: 31, income, rent }.page()
     .ends_with("{sentence}\n{warning}")
 }
 
 test "the price's sentence doesn't call a resident away who didn't live there all month" {
-  period = each(
-    Period { month, died: Date.of(2026, 12, 25), room_cleared: Date.of(2027, 1, 8) },
-    Period { month, moved_in: Date.of(2027, 1, 22), days_away: 10 },
+  stay = each(
+    Household {
+      ..round_january,
+      died: on(25, month: 12, year: 2026),
+      room_cleared: on(8, month: 1),
+    },
+    Household { ..round_january, moved_in: on(22, month: 1), days_away: 10 },
   )
 
-  expect text_for(Facts { ..single(17_000), period })
+  expect Household { ..stay, income: 17_000 }.page()
     .ends_with("The price determined the fee: only the rent is due.\n")
 }
 
 test "days away are shown in the heading and as reductions" {
-  text = text_for(Facts { ..single(30_000), period: Period { month, days_away: 3 } })
+  text = Household { ..round_january, days_away: 3, income: 30_000 }.page()
   expect text.starts_with("Care home fee for January 2027, with 3 of 31 days away\n")
   expect text.contains("  Care, days away                -258 kr\n")
   expect text.contains("  Meals, days away               -388 kr\n")
 }
 
-fn with_food(income: Kronor, days_away: Int, food_allowance: Kronor) -> Facts {
-  Facts {
-    period: Period { month, days_away },
-    resident: Resident { income, rent: 6800 },
-    rates: Rates {
-      meals_price: 4200,
-      care_price: 3100,
-      care_ceiling: 2660,
-      personal_allowance: 4900,
-      partner_allowance: 7300,
-      food_allowance,
-    },
-  }
-}
-
 test "reductions for food come last, and the food money stands outside the means" {
-  expect text_for(with_food(12_700, days_away: 14, food_allowance: 2400)) == """
+  household = Household { month: january, days_away: 14, income: 12_700, waiting_days: 0 }
+  expect household.page() == """
     Care home fee for January 2027, with 14 of 31 days away
 
     Charges
@@ -133,8 +113,7 @@ test "reductions for food come last, and the food money stands outside the means
 }
 
 test "the food money is shown even if nothing was reduced for it" {
-  april = Period { month: time.YearMonth { year: 2027, month: 4 }, days_away: 10 }
-  text = text_for(Facts { ..with_food(18_560, days_away: 10, food_allowance: 2400), period: april })
+  text = Household { days_away: 10, income: 18_560, waiting_days: 0 }.page()
   expect not text.contains("food while away")
   expect text.lines().last_items(2).join("\n") == """
     A further 800 kr is protected for food on the days away.
@@ -144,16 +123,19 @@ test "the food money is shown even if nothing was reduced for it" {
 
 test "with no days away, or no food allowance, the page says nothing of food" {
   (days_away, food_allowance) = each((0, 2400), (14, 0))
-  expect not text_for(with_food(11_700, days_away, food_allowance)).contains("food")
-}
+  household = Household {
+    month: january,
+    days_away,
+    income: 11_700,
+    food_allowance,
+    waiting_days: 0,
+  }
 
-fn text_during(period: Period, income: Kronor = 25_000, invoice_fee: Kronor = 0) -> Text {
-  facts = with_food(income, days_away: 0, food_allowance: 2400)
-  text_for(Facts { ..facts, period, rates: Rates { ..facts.rates, waiting_days: 3, invoice_fee } })
+  expect not household.page().contains("food")
 }
 
 test "the page for a part month lists each share, and gives the days charged" {
-  expect text_during(Period { month: on(1).year_month(), moved_in: on(21) }) == """
+  expect Household { moved_in: on(21) }.page() == """
     Care home fee for April 2027
 
     Charges
@@ -183,24 +165,23 @@ test "the page for a part month lists each share, and gives the days charged" {
 }
 
 test "dates that cover the whole month change nothing on the page" {
-  period = each(
-    Period { month: may, moved_in: on(21) },
-    Period { month: may, moved_in: on(1, month: 5), moved_out: on(31, month: 5) },
-    Period { month: may, died: on(31, month: 5), room_cleared: on(9, month: 6) },
+  household = each(
+    Household { month: may, moved_in: on(21) },
+    Household { month: may, moved_in: on(1, month: 5), moved_out: on(31, month: 5) },
+    Household { month: may, died: on(31, month: 5), room_cleared: on(9, month: 6) },
   )
 
-  expect text_during(period) == text_during(Period { month: may })
-  expect not text_during(period).contains("Days charged")
+  expect household.page() == Household { month: may }.page()
+  expect not household.page().contains("Days charged")
 }
 
 test "the days charged are given even if the rent is for the whole month" {
-  expect text_during(Period { month: on(1).year_month(), died: on(29), room_cleared: on(30) })
+  expect Household { died: on(29), room_cleared: on(30) }.page()
     .contains("\n\nDays charged: 30 for rent, 29 for meals and care.\n")
 }
 
 test "after moving out, the food money and its reductions are for the days spent elsewhere" {
-  period = Period { month: on(1).year_month(), moved_out: on(10), room_cleared: on(30) }
-  text = text_during(period, income: 12_700)
+  text = Household { moved_out: on(10), room_cleared: on(30), income: 12_700 }.page()
   expect printed_total(text, "  Meals, food elsewhere") == -333
   expect printed_total(text, "  Rent, food elsewhere") == -600
   expect printed_total(text, "Amount due") == 6200
@@ -209,18 +190,18 @@ test "after moving out, the food money and its reductions are for the days spent
 
 test "the days after a death aren't spent elsewhere" {
   absences: List<Absence> = [Absence { from: on(14), reason: :hospital }]
-  text = text_during(Period { month: on(1).year_month(), died: on(20), absences })
+  text = Household { died: on(20), absences }.page()
   expect printed_total(text, "Amount due") == 7505
   expect text.contains("A further 560 kr is protected for food on the days away.\n")
 }
 
 test "a month with days both away and before moving in speaks of the days spent elsewhere" {
   absences: List<Absence> = [Absence { from: on(19), to: on(24), reason: :other }]
-  period = Period { month: on(1).year_month(), moved_in: on(21), absences }
-  expect period.count_days(waiting_days: 3)
+  household = Household { moved_in: on(21), absences }
+  expect household.facts().period.count_days(waiting_days: 3)
     == Days { rent: 10, meals_and_care: 7, away: 4, waiting: 1 }
 
-  text = text_during(period)
+  text = household.page()
   expect printed_total(text, "Amount due") == 3866
   expect text.contains("A further 1 920 kr is protected for food on the days spent elsewhere.\n")
 }
@@ -229,18 +210,14 @@ test "it takes one of the month's own days elsewhere to change the words" {
   (moved_in, moved_out, is_elsewhere) =
     each((on(1), on(30), false), (on(2), on(30), true), (on(1), on(29), true))
 
-  period = Period { month: on(1).year_month(), days_away: 5, moved_in, moved_out }
-  text = text_during(period, income: 11_700)
+  text = Household { days_away: 5, moved_in, moved_out, income: 11_700 }.page()
   expect text.contains("Rent, food elsewhere") == is_elsewhere
   expect text.contains("Rent, food while away") == not is_elsewhere
 }
 
-fn text_with(absence: Absence) -> Text {
-  text_during(Period { month: on(1).year_month(), absences: [absence] })
-}
-
 test "the heading counts the waiting days as away, and the closing sentences give them" {
-  text = text_with(Absence { from: on(5), to: on(14), reason: :other })
+  visit = Absence { from: on(5), to: on(14), reason: :other }
+  text = Household { absences: [visit] }.page()
   expect text.starts_with("Care home fee for April 2027, with 10 of 30 days away\n")
   expect text.ends_with("""
     kr
@@ -254,21 +231,24 @@ test "the heading counts the waiting days as away, and the closing sentences giv
 }
 
 test "days in hospital give the same page as a plain days_away, without its warning" {
-  text = text_with(Absence { from: on(5), to: on(14), reason: :hospital })
-  expect "{text}{waiting_warning}\n"
-    == text_during(Period { month: on(1).year_month(), days_away: 10 })
+  visit = Absence { from: on(5), to: on(14), reason: :hospital }
+  text = Household { absences: [visit] }.page()
+  expect "{text}{waiting_warning}\n" == Household { days_away: 10 }.page()
   expect not text.contains("Days charged")
 }
 
 test "a resident who is away all month is told that only the rent is due once the waiting is over" {
-  expect text_with(Absence { from: on(30, month: 3), reason: :other })
+  still_waiting = Absence { from: on(30, month: 3), reason: :other }
+  expect Household { absences: [still_waiting] }.page()
     .ends_with("The ceiling determined the fee: the price of care is above it.\n")
-  expect text_with(Absence { from: on(29, month: 3), reason: :other })
+
+  done_waiting = Absence { from: on(29, month: 3), reason: :other }
+  expect Household { absences: [done_waiting] }.page()
     .ends_with("The price determined the fee: you were away all month, so only the rent is due.\n")
 }
 
 test "the invoice fee is the last charge on the page, and isn't among the means" {
-  expect text_during(Period { month: on(1).year_month() }, invoice_fee: 45) == """
+  expect Household { invoice_fee: 45 }.page() == """
     Care home fee for April 2027
 
     Charges
@@ -300,14 +280,13 @@ test "in a month wholly away, the price's sentence has the invoice fee only if i
     (14_100, 6800, "{away} only the rent is due."),
   )
 
-  text = text_during(Period { month: on(1).year_month(), days_away: 30 }, income, invoice_fee: 45)
+  text = Household { days_away: 30, income, invoice_fee: 45 }.page()
   expect printed_total(text, "Amount due") == amount_due
   expect text.ends_with("\n{sentence}\n{waiting_warning}\n")
 }
 
 test "the price's sentence has the invoice fee in the month after a death too" {
-  period = Period { month: on(1).year_month(), died: on(25, month: 3), room_cleared: on(8) }
-  expect text_during(period, invoice_fee: 45)
+  expect Household { died: on(25, month: 3), room_cleared: on(8), invoice_fee: 45 }.page()
     .ends_with("The price determined the fee: only the rent and the invoice fee are due.\n")
 }
 
@@ -315,31 +294,26 @@ test "the page warns of the month's days of rent after moving out" {
   (moved_out, room_cleared, income, amount_due, days) =
     each((on(10), on(30), 15_000, 7900, 20), (on(25, month: 3), on(8), 25_000, 1813, 8))
 
-  page = text_during(Period { month: on(1).year_month(), moved_out, room_cleared }, income)
+  page = Household { moved_out, room_cleared, income }.page()
   expect_due_and_ending(page, amount_due, [rent_warning(days)])
 }
 
 test "there's no warning of rent after a death, or if none of the month's is after moving out" {
-  april = on(1).year_month()
-  (period, income, amount_due) = each(
-    (Period { month: april, died: on(10), room_cleared: on(30) }, 15_000, 7900),
-    (Period { month: april, moved_out: on(10) }, 15_000, 3366),
-    (Period { month: april, moved_out: on(30), room_cleared: on(8, month: 5) }, 25_000, 13_660),
+  (household, amount_due) = each(
+    (Household { died: on(10), room_cleared: on(30), income: 15_000 }, 7900),
+    (Household { moved_out: on(10), income: 15_000 }, 3366),
+    (Household { moved_out: on(30), room_cleared: on(8, month: 5) }, 13_660),
   )
 
-  expect_due_and_ending(text_during(period, income), amount_due, [])
-}
-
-fn text_for_april_away(income: Kronor) -> Text {
-  period = Period { month: on(1).year_month(), days_away: 30 }
-  text_for(Facts { ..with_food(income, days_away: 0, food_allowance: 2400), period })
+  expect_due_and_ending(household.page(), amount_due, [])
 }
 
 test "the page says by how much the income is too little, food money included" {
-  expect_due_and_ending(text_for_april_away(5500), 0, [income_warning(1800)])
-  expect_due_and_ending(text_for_april_away(7299), 0, [income_warning(1)])
-  expect_due_and_ending(text_for_april_away(7300), 0, [])
-  expect text_for_april_away(5500).contains("A further 2 400 kr is protected for food")
+  away = Household { days_away: 30, income: 5500, waiting_days: 0 }
+  expect_due_and_ending(away.page(), 0, [income_warning(1800)])
+  expect_due_and_ending(Household { ..away, income: 7299 }.page(), 0, [income_warning(1)])
+  expect_due_and_ending(Household { ..away, income: 7300 }.page(), 0, [])
+  expect away.page().contains("A further 2 400 kr is protected for food")
 }
 
 test "what a couple lacks is taken from the income that's shown, and follows the other amount" {
@@ -348,14 +322,8 @@ test "what a couple lacks is taken from the income that's shown, and follows the
     (0, Residence.in_care, "your own income", 400),
   )
 
-  facts = with_food(9000, days_away: 0, food_allowance: 2400)
-  page = text_for(Facts {
-    ..facts,
-    period: Period { month: on(1).year_month() },
-    partner: Partner { relation: :married, income: spouse_income, lives },
-    rates: Rates { ..facts.rates, waiting_days: 3 },
-  })
-
+  partner = Partner { relation: :married, income: spouse_income, lives }
+  page = Household { income: 9000, partner }.page()
   by_other = if lives == :in_care { "4 100 kr" } else { "0 kr" }
   expect_due_and_ending(page, 0, [
     "With {other} counted, the amount due would be {by_other}.",
@@ -364,54 +332,38 @@ test "what a couple lacks is taken from the income that's shown, and follows the
 }
 
 test "the page says that a plain days_away has no waiting days, if the rates have some" {
-  april = on(1).year_month()
-  period = Period { month: april, days_away: 5 }
-  expect_due_and_ending(text_during(period), 12_516, [waiting_warning])
+  expect_due_and_ending(Household { days_away: 5 }.page(), 12_516, [waiting_warning])
+  expect_due_and_ending(Household { days_away: 5, waiting_days: 0 }.page(), 12_516, [])
 
-  no_waiting = Facts { ..with_food(25_000, days_away: 0, food_allowance: 2400), period }
-  expect_due_and_ending(text_for(no_waiting), 12_516, [])
-  expect_due_and_ending(text_with(Absence { from: on(5), to: on(9), reason: :other }), 13_202, [])
+  visit = Absence { from: on(5), to: on(9), reason: :other }
+  expect_due_and_ending(Household { absences: [visit] }.page(), 13_202, [])
 }
 
 test "all three warnings end the page, in order" {
-  period = Period {
-    month: on(1).year_month(),
-    days_away: 5,
-    moved_out: on(10),
-    room_cleared: on(30),
-  }
-
-  page = text_during(period, income: 5500)
+  page = Household { days_away: 5, moved_out: on(10), room_cleared: on(30), income: 5500 }.page()
   expect page.contains("A further 2 000 kr is protected for food")
   expect_due_and_ending(page, 0, [rent_warning(20), income_warning(1400), waiting_warning])
 }
 
 test "with the day of a move given to the new home, the two bills come to one month's" {
-  april = on(1).year_month()
-  (old_home, new_home) =
-    (Period { month: april, moved_out: on(9) }, Period { month: april, moved_in: on(10) })
-  expect_due_and_ending(text_during(old_home), 4098, [])
-  expect_due_and_ending(text_during(new_home), 9562, [])
-  expect_due_and_ending(text_during(Period { month: april }), 4098 + 9562, [])
+  old_home = Household { moved_out: on(9) }
+  new_home = Household { moved_in: on(10) }
+  expect_due_and_ending(old_home.page(), 4098, [])
+  expect_due_and_ending(new_home.page(), 9562, [])
+  expect_due_and_ending(Household {}.page(), 4098 + 9562, [])
 
-  facts = with_food(25_000, days_away: 0, food_allowance: 2400)
-  expect fee.calculate(Facts { ..facts, period: old_home }).due.care == 798
-  expect fee.calculate(Facts { ..facts, period: new_home }).due.care == 1862
+  expect old_home.statement().due.care == 798
+  expect new_home.statement().due.care == 1862
 }
 
 test "with the last full month's income, the rent after a death is due, with no warning" {
-  period = Period { month: on(1).year_month(), died: on(25, month: 3), room_cleared: on(8) }
-  expect_due_and_ending(text_during(period, income: 17_000), 1813, [])
+  household = Household { died: on(25, month: 3), room_cleared: on(8), income: 17_000 }
+  expect_due_and_ending(household.page(), 1813, [])
 }
 
 test "the amount that's set aside for a partner at home is explained" {
-  partner = Partner {
-    relation: :cohabiting,
-    income: 9000,
-    lives: :at_home(Home { housing_cost: 6000, extra_costs: 200 }),
-  }
-
-  text = text_for(Facts { ..single(22_000), partner })
+  partner = partner_at_home(:cohabiting, 9000, housing_cost: 6000, extra_costs: 200)
+  text = Household { ..round_january, income: 22_000, partner }.page()
   expect text.contains("  Set aside for your partner   -4 500 kr\n")
   expect text.contains("""
     Your partner at home
@@ -424,19 +376,20 @@ test "the amount that's set aside for a partner at home is explained" {
 }
 
 test "a married couple is told which income was counted, and what the other would cost" {
-  poorer = Partner { relation: :married, income: 10_000, lives: :in_care }
-  joint = text_for(Facts { ..single(22_000), partner: poorer })
+  poorer = partner_in_care(:married, 10_000)
+  joint = Household { ..round_january, income: 22_000, partner: poorer }.page()
   expect joint.contains("  Half of your joint income    16 000 kr\n")
   expect joint.ends_with("With your own income counted, the amount due would be 13 660 kr.\n")
 
-  own = text_for(Facts { ..single(16_000), partner: Partner { ..poorer, income: 18_000 } })
+  richer = partner_in_care(:married, 18_000)
+  own = Household { ..round_january, income: 16_000, partner: richer }.page()
   expect own.contains("  Your income                  16 000 kr\n")
   expect own.ends_with("half of your joint income counted, the amount due would be 12 000 kr.\n")
 }
 
 test "a spouse with no income needs all of their costs from the resident's" {
-  spouse = Partner { relation: :married, income: 0, lives: :at_home(Home { housing_cost: 6200 }) }
-  text = text_for(Facts { ..single(28_000), partner: spouse })
+  spouse = partner_at_home(:married, 0)
+  text = Household { ..round_january, income: 28_000, partner: spouse }.page()
   expect text.contains("  Half of your joint income ")
   expect printed_total(text, "Needed from your income") == 13_500
 }
@@ -553,9 +506,9 @@ test "the printed totals hold for ordinary couples" {
     lives: each(Residence.at_home(home), Residence.in_care),
   }
 
-  period = Period { month, days_away: each(0, 7, 31) }
+  couple = Household { ..round_figures, month: january, days_away: each(0, 7, 31), partner }
   for thousands in 0..=30 {
-    expect_sums_to_hold(text_for(Facts { ..single(thousands * 1000), period, partner }))
+    expect_sums_to_hold(Household { ..couple, income: thousands * 1000 }.page())
   }
 }
 
@@ -774,26 +727,20 @@ test "the whole page is true for ordinary households" {
   (former_home_cost, extra_costs) = each((0, 0), (2500, 0), (0, 600), (2500, 600))
   food_allowance: Kronor = each(0, 2400)
   for thousands in 0..=31 {
-    alone = Facts {
-      period: Period {
-        month: time.YearMonth { year: 2028, month: thousands % 12 + 1 },
-        days_away: thousands % 5 * 7,
-      },
-      resident: Resident {
-        income: thousands * 1000 + 50,
-        rent: 7000,
-        former_home_cost,
-        extra_costs,
-      },
-      rates: Rates {
-        ..single(0, care_price: if thousands % 2 == 0 { 3000 } else { 2000 }).rates,
-        food_allowance,
-        invoice_fee: thousands % 3 * 45,
-      },
+    alone = Household {
+      ..round_figures,
+      month: YearMonth { year: 2028, month: thousands % 12 + 1 },
+      days_away: thousands % 5 * 7,
+      income: thousands * 1000 + 50,
+      former_home_cost,
+      extra_costs,
+      care_price: if thousands % 2 == 0 { 3000 } else { 2000 },
+      food_allowance,
+      invoice_fee: thousands % 3 * 45,
     }
 
-    expect_a_true_page(alone)
-    expect_a_true_page(Facts { ..alone, partner })
+    expect_a_true_page(alone.facts())
+    expect_a_true_page(Household { ..alone, partner }.facts())
   }
 }
 
@@ -805,20 +752,18 @@ test "the whole page is true for ordinary stays and absences" {
     (none, on(21), on(27)),
   )
 
-  period = Period {
-    month: on(1).year_month(),
+  stay = Household {
     moved_in: each(none, some(on(4))),
     moved_out,
     died,
     room_cleared,
     absences: [Absence { from: on(each(1, 14)), reason: each(AwayFor.all) }],
+    waiting_days: 2,
   }
 
   for thousands in 5..=20 {
-    facts = with_food(thousands * 1000 + 50, days_away: 0, food_allowance: 2400)
     for invoice_fee in [0, 45] {
-      rates = Rates { ..facts.rates, waiting_days: 2, invoice_fee }
-      expect_a_true_page(Facts { ..facts, period, rates })
+      expect_a_true_page(Household { ..stay, income: thousands * 1000 + 50, invoice_fee }.facts())
     }
   }
 }
@@ -856,15 +801,17 @@ test "an ordinary couple who follow the page both have enough" {
     lives: :at_home(Home { housing_cost: 6001, extra_costs: 200 }),
   }
 
-  period = Period { month, days_away: each(0, 14, 31) }
-  rates = Rates { ..single(0).rates, food_allowance: 2400, invoice_fee: each(0, 45) }
+  couple = Household {
+    ..round_figures,
+    month: january,
+    days_away: each(0, 14, 31),
+    partner,
+    food_allowance: 2400,
+    invoice_fee: each(0, 45),
+  }
+
   for thousands in 0..=40 {
-    expect_the_page_to_leave_both_enough(Facts {
-      ..single(thousands * 1000),
-      period,
-      partner,
-      rates,
-    })
+    expect_the_page_to_leave_both_enough(Household { ..couple, income: thousands * 1000 }.facts())
   }
 }
 
@@ -899,15 +846,14 @@ test "an ordinary household has enough, or is told that it doesn't and pays noth
 
   days_away = each(0, 14, 31)
   for hundreds in 45..=210 by 2 {
-    alone = with_food(hundreds * 100, days_away, food_allowance: 2400)
-    expect_to_have_enough_or_be_told(alone)
-    expect_to_have_enough_or_be_told(Facts { ..alone, partner })
+    alone = Household { month: january, days_away, income: hundreds * 100, waiting_days: 0 }
+    expect_to_have_enough_or_be_told(alone.facts())
+    expect_to_have_enough_or_be_told(Household { ..alone, partner }.facts())
   }
 }
 
 // The harm: the invoice charges for waiting days that the statement left out without a word.
 test "a visit without dates is warned of if its dates would give waiting days" (facts: Facts) {
-  april = on(1).year_month()
   for days_away in 1..=30 {
     visit = Absence { from: on(1), to: on(days_away), reason: :other }
     dated = text_for(Facts { ..facts, period: Period { month: april, absences: [visit] } })
@@ -936,11 +882,7 @@ test "in a month wholly away, the page names a limit only if the bill was lowere
 
 test "with only rent due, the page names a limit only if its share was lowered" (facts: Facts) {
   for day in 1..=30 {
-    period = Period {
-      month: on(1).year_month(),
-      moved_out: on(31, month: 3),
-      room_cleared: on(day),
-    }
+    period = Period { month: april, moved_out: on(31, month: 3), room_cleared: on(day) }
 
     page = text_for(Facts { ..facts, period })
     paid = printed_total(page, "Amount due")
