@@ -1,18 +1,16 @@
-import time { Date, YearMonth }
-import ./absences { Absence, AwayFor }
-import ./charges { Charges, Kronor }
-import ./facts { Days, Facts, Home, Partner, Relation, Residence }
+// Worked cases of what the page says. The checks that hold for any page are in tests/.
+import time { YearMonth }
+import ./absences { Absence }
+import ./charges { Charges }
+import ./facts { Days, Home, Partner, Residence }
 import ./tests/helpers/households {
-  Household, april, january, may, on, partner_at_home, partner_in_care, round_figures,
+  Household, january, may, on, partner_at_home, partner_in_care, round_figures,
 }
 import ./tests/helpers/pages {
-  expect_due_and_ending, expect_sums_to_hold, in_kronor, income_warning, printed_amount,
-  printed_total, rent_warning, waiting_warning,
+  expect_due_and_ending, income_warning, printed_total, rent_warning, waiting_warning,
 }
 
 const round_january = Household { ..round_figures, month: january }
-
-fn text_for(facts: Facts) -> Text { render(fee.calculate(facts)) }
 
 test "a statement shows the bill, the means and what determined the fee" {
   expect Household { ..round_january, income: 15_000 }.page() == """
@@ -487,414 +485,4 @@ test "two spouses in care each get the calculation that's better for them" {
   expect_due_and_ending(poorer, 4101, [
     "With half of your joint income counted, the amount due would be 12 100 kr.",
   ])
-}
-
-test "every printed total is the sum of the lines above it" (facts: Facts) {
-  text = text_for(facts)
-  expect_sums_to_hold(text)
-
-  due = text.lines().first_where(line => line.starts_with("Amount due")) else panic("it's there")
-  expect printed_amount(due) == fee.calculate(facts).amount_due
-}
-
-// Generated amounts are mostly tiny or huge, so this walks through ordinary ones.
-test "the printed totals hold for ordinary couples" {
-  home = Home { housing_cost: 6001, extra_costs: 200 }
-  partner = Partner {
-    relation: each(Relation.all),
-    income: each(0, 9000, 14_001, 30_000),
-    lives: each(Residence.at_home(home), Residence.in_care),
-  }
-
-  couple = Household { ..round_figures, month: january, days_away: each(0, 7, 31), partner }
-  for thousands in 0..=30 {
-    expect_sums_to_hold(Household { ..couple, income: thousands * 1000 }.page())
-  }
-}
-
-// What follows is a plain version of the whole page. It takes each amount from the facts where they
-// have it, and otherwise from the statement, which is proved. It shares no helper with `render`.
-fn minus(amount: Int) -> Text {
-  if amount == 0 { "0 kr" } else { "-{in_kronor(amount)}" }
-}
-
-fn or_nothing(amount: Int) -> Text {
-  if amount == 0 { "nothing" } else { in_kronor(amount) }
-}
-
-fn unless_zero(label: Str, amount: Int) -> List<Text> {
-  if amount == 0 { [] } else { ["  {label} | {minus(amount)}"] }
-}
-
-fn expected_heading(period: Period, days_away: Int) -> Text {
-  names = [
-    "January", "February", "March", "April", "May", "June", "July", "August", "September",
-    "October", "November", "December",
-  ]
-
-  var line = "Care home fee for {names[period.month.month - 1]} {period.month.year}"
-  if days_away > 0 {
-    line.add(", with {days_away} of {period.month.last_day().day} days away")
-  }
-
-  line
-}
-
-fn lives_elsewhere_some_day(period: Period) -> Bool {
-  (first, last) = (period.month.first_day(), period.month.last_day())
-  first < (period.moved_in else first) or last > (period.moved_out else last)
-}
-
-fn expected_bill(facts: Facts, statement: Statement) -> List<Text> {
-  var lines: List<Text> = [
-    "Charges",
-    "  Rent | {in_kronor(facts.resident.rent)}",
-    "  Meals | {in_kronor(facts.rates.meals_price)}",
-    "  Care | {in_kronor(facts.rates.care_price)}",
-  ]
-
-  invoice_fee = facts.rates.invoice_fee
-  if invoice_fee > 0 { lines.push("  Invoice fee | {in_kronor(invoice_fee)}") }
-  if statement.reductions.size > 0 { lines.push("Reductions") }
-  for reduction in statement.reductions {
-    item = match reduction.item {
-      :rent => "Rent"
-      :meals => "Meals"
-      :care => "Care"
-      :invoice_fee => "Invoice fee"
-    }
-
-    reason = match reduction.reason {
-      :ceiling => "above the ceiling"
-      :means => "beyond your means"
-      :part_month => "part of the month"
-      :days_away => "days away"
-      :food if lives_elsewhere_some_day(facts.period) => "food elsewhere"
-      :food => "food while away"
-    }
-
-    lines.push("  {item}, {reason} | {minus(reduction.amount)}")
-  }
-
-  lines + ["Amount due | {in_kronor(statement.amount_due)}"]
-}
-
-fn is_joint(statement: Statement) -> Bool { statement.means.calculation == :half_of_joint_income }
-
-fn expected_means(facts: Facts, statement: Statement) -> List<Text> {
-  income = if is_joint(statement) { "Half of your joint income" } else { "Your income" }
-  var lines: List<Text> = ["Your means", "  {income} | {in_kronor(statement.means.income)}"]
-  lines += unless_zero("Personal allowance", facts.rates.personal_allowance)
-  lines += unless_zero("Your former home", facts.resident.former_home_cost)
-  lines += unless_zero("Your extra costs", facts.resident.extra_costs)
-  lines += unless_zero("Set aside for your partner", statement.means.partner_support())
-  lines + [
-    "Left for rent, meals and care | {or_nothing(statement.means.available())}",
-    "  Rent | {minus(facts.resident.rent)}",
-    "  Meals | {minus(facts.rates.meals_price)}",
-    "Left for care | {or_nothing(statement.available_for_care)}",
-  ]
-}
-
-fn expected_partner(facts: Facts, statement: Statement) -> List<Text> {
-  partner = facts.partner else return []
-  :at_home(home) = partner.lives else return []
-  var lines: List<Text> = [
-    "Your partner at home",
-    "  Living allowance | {in_kronor(facts.rates.partner_allowance)}",
-    "  Housing | {in_kronor(home.housing_cost)}",
-  ]
-
-  if home.extra_costs > 0 { lines.push("  Extra costs | {in_kronor(home.extra_costs)}") }
-  lacking = facts.rates.partner_allowance + home.housing_cost + home.extra_costs - partner.income
-  lines.push("  Their income | {minus(partner.income)}")
-  lines.push("Needed from your income | {or_nothing(max(lacking, 0))}")
-  if is_joint(statement) and lacking > 0 {
-    lines.push(
-      "  Yours, counted as theirs | {minus(facts.resident.income - statement.means.income)}"
-    )
-    lines.push("To set aside from your half | {or_nothing(statement.means.partner_support())}")
-  }
-
-  lines
-}
-
-fn lives_there_all_month(period: Period) -> Bool {
-  (first, last) = (period.month.first_day(), period.month.last_day())
-  (period.moved_in else first) <= first and (period.moved_out else period.died else last) >= last
-}
-
-fn expected_ending(statement: Statement) -> List<Text> {
-  var lines = List<Text>()
-  days = statement.days()
-  if not lives_there_all_month(statement.period) or days.waiting > 0 {
-    lines.push("Days charged: {days.rent} for rent, {days.meals_and_care} for meals and care.")
-  }
-
-  if days.waiting > 0 { lines.push("Waiting days among them: {days.waiting}.") }
-  if statement.protected_for_food > 0 {
-    ending = if lives_elsewhere_some_day(statement.period) {
-      "for food on the days spent elsewhere"
-    } else {
-      "for food on the days away"
-    }
-
-    lines.push("A further {in_kronor(statement.protected_for_food)} is protected {ending}.")
-  }
-
-  only = if statement.amount_due > statement.due.rent {
-    "only the rent and the invoice fee are due"
-  } else {
-    "only the rent is due"
-  }
-
-  lines.push(match statement.determined_by {
-    :price
-      if statement.days().meals_and_care == 0 and not lives_there_all_month(statement.period) =>
-        "The price determined the fee: {only}."
-    :price if statement.days().meals_and_care == 0 =>
-      "The price determined the fee: you were away all month, so {only}."
-    :price => "The price determined the fee: it is within the ceiling and your means."
-    :ceiling => "The ceiling determined the fee: the price of care is above it."
-    :means => "Your means determined the fee: it was reduced to what you can pay."
-  })
-
-  if statement.due_by_other_calculation is some(amount) {
-    other = if is_joint(statement) { "your own income" } else { "half of your joint income" }
-    lines.push("With {other} counted, the amount due would be {in_kronor(amount)}.")
-  }
-
-  lines
-}
-
-fn expected_warnings(facts: Facts, statement: Statement) -> List<Text> {
-  var lines = List<Text>(), days_after_move = 0
-  period = facts.period
-  if period.moved_out is some(moved_out) {
-    for day in 1..=period.month.last_day().day {
-      date = Date.of(period.month.year, period.month.month, day) else panic("it's a date")
-      if moved_out < date <= (period.room_cleared else moved_out) { days_after_move += 1 }
-    }
-  }
-
-  if days_after_move > 0 { lines.push(rent_warning(days_after_move)) }
-
-  protected = facts.rates.personal_allowance
-    + facts.resident.former_home_cost
-    + facts.resident.extra_costs
-    + statement.means.partner_support()
-    + statement.protected_for_food
-  income = statement.means.income
-  if protected > income { lines.push(income_warning(protected - income)) }
-  if period.days_away > 0 and facts.rates.waiting_days > 0 { lines.push(waiting_warning) }
-  lines
-}
-
-// Puts " | " in place of the padding between a name and its amount.
-fn without_padding(line: Str) -> Text {
-  indent = if line.starts_with("  ") { "  " } else { "" }
-  (label, some(figure)) = line.trim_prefix(indent).cut_text("  ") else return line
-  "{indent}{label} | {figure.trim_start()}"
-}
-
-fn expect_a_true_page(facts: Facts) {
-  statement = fee.calculate(facts)
-  sections = [
-    expected_heading(facts.period, statement.days().away),
-    expected_bill(facts, statement).join("\n"),
-    expected_means(facts, statement).join("\n"),
-    expected_partner(facts, statement).join("\n"),
-    (expected_ending(statement) + expected_warnings(facts, statement)).join("\n"),
-  ]
-
-  page = render(statement)
-  expect page.lines().map(line => without_padding(line)).join("\n")
-    == sections.filter(section => not section.is_empty()).join("\n\n")
-  expect_sums_to_hold(page)
-}
-
-test "every printed amount stands under its own name" (facts: Facts) { expect_a_true_page(facts) }
-
-// No two of these amounts are the same, so none can pass for another.
-test "the whole page is true for ordinary households" {
-  home = Home { housing_cost: 6001, extra_costs: each(0, 200) }
-  partner = Partner {
-    relation: each(Relation.all),
-    income: each(0, 9100, 14_001, 30_500),
-    lives: each(Residence.at_home(home), Residence.in_care),
-  }
-
-  (former_home_cost, extra_costs) = each((0, 0), (2500, 0), (0, 600), (2500, 600))
-  food_allowance: Kronor = each(0, 2400)
-  for thousands in 0..=31 {
-    alone = Household {
-      ..round_figures,
-      month: YearMonth { year: 2028, month: thousands % 12 + 1 },
-      days_away: thousands % 5 * 7,
-      income: thousands * 1000 + 50,
-      former_home_cost,
-      extra_costs,
-      care_price: if thousands % 2 == 0 { 3000 } else { 2000 },
-      food_allowance,
-      invoice_fee: thousands % 3 * 45,
-    }
-
-    expect_a_true_page(alone.facts())
-    expect_a_true_page(Household { ..alone, partner }.facts())
-  }
-}
-
-test "the whole page is true for ordinary stays and absences" {
-  (moved_out, died, room_cleared) = each<(Date?, Date?, Date?)>(
-    (none, none, none),
-    (on(20), none, none),
-    (on(20), none, on(26)),
-    (none, on(21), on(27)),
-  )
-
-  stay = Household {
-    moved_in: each(none, some(on(4))),
-    moved_out,
-    died,
-    room_cleared,
-    absences: [Absence { from: on(each(1, 14)), reason: each(AwayFor.all) }],
-    waiting_days: 2,
-  }
-
-  for thousands in 5..=20 {
-    for invoice_fee in [0, 45] {
-      expect_a_true_page(Household { ..stay, income: thousands * 1000 + 50, invoice_fee }.facts())
-    }
-  }
-}
-
-// The harm: a family hands over what the page says is needed, and one of the two is left short.
-// This goes by the incomes that they really have, whichever calculation was used.
-fn expect_the_page_to_leave_both_enough(facts: Facts) {
-  partner = facts.partner else return
-  :at_home(home) = partner.lives else return
-  page = text_for(facts)
-  handed_over = printed_total(page, "Needed from your income") else panic("it's there")
-  paid = printed_total(page, "Amount due") else panic("it's there")
-
-  partner_needs = facts.rates.partner_allowance + home.housing_cost + home.extra_costs
-  expect partner.income + handed_over == max(partner_needs, partner.income)
-
-  resident = facts.resident
-  resident_needs = facts.rates.personal_allowance + resident.former_home_cost + resident.extra_costs
-  left_for_food = resident.income - paid - handed_over - resident_needs
-  expect paid == 0
-    or i128(left_for_food) * facts.period.days()
-      >= facts.rates.food_allowance * facts.period.days_away
-  expect paid == 0 or left_for_food >= fee.calculate(facts).protected_for_food
-}
-
-test "a couple who follow the page both have enough" (facts: Facts, partner: Partner, home: Home) {
-  at_home = Partner { ..partner, lives: :at_home(home) }
-  expect_the_page_to_leave_both_enough(Facts { ..facts, partner: at_home })
-}
-
-test "an ordinary couple who follow the page both have enough" {
-  partner = Partner {
-    relation: each(Relation.all),
-    income: each(0, 9000, 13_500, 13_501, 13_502, 30_000),
-    lives: :at_home(Home { housing_cost: 6001, extra_costs: 200 }),
-  }
-
-  couple = Household {
-    ..round_figures,
-    month: january,
-    days_away: each(0, 14, 31),
-    partner,
-    food_allowance: 2400,
-    invoice_fee: each(0, 45),
-  }
-
-  for thousands in 0..=40 {
-    expect_the_page_to_leave_both_enough(Household { ..couple, income: thousands * 1000 }.facts())
-  }
-}
-
-// The harm: a household is short and isn't told, or is told so and billed all the same. This goes
-// by the incomes that they really have.
-fn expect_to_have_enough_or_be_told(facts: Facts) {
-  page = text_for(facts)
-  paid = printed_total(page, "Amount due") else panic("it's there")
-  handed_over = printed_total(page, "Needed from your income") else 0
-
-  resident = facts.resident
-  needs = facts.rates.personal_allowance + resident.former_home_cost + resident.extra_costs
-  left = resident.income - paid - handed_over - needs - fee.calculate(facts).protected_for_food
-  if page.contains("too little") {
-    expect paid == 0
-    expect left < 0 or page.contains("  Half of your joint income ")
-  } else {
-    expect left >= 0
-  }
-}
-
-test "a household has enough, or is told that it doesn't and pays nothing" (facts: Facts) {
-  expect_to_have_enough_or_be_told(facts)
-}
-
-test "an ordinary household has enough, or is told that it doesn't and pays nothing" {
-  partner = Partner {
-    relation: each(Relation.all),
-    income: each(0, 2000, 13_500, 30_000),
-    lives: each(Residence.at_home(Home { housing_cost: 6200 }), Residence.in_care),
-  }
-
-  days_away = each(0, 14, 31)
-  for hundreds in 45..=210 by 2 {
-    alone = Household { month: january, days_away, income: hundreds * 100, waiting_days: 0 }
-    expect_to_have_enough_or_be_told(alone.facts())
-    expect_to_have_enough_or_be_told(Household { ..alone, partner }.facts())
-  }
-}
-
-// The harm: the invoice charges for waiting days that the statement left out without a word.
-test "a visit without dates is warned of if its dates would give waiting days" (facts: Facts) {
-  for days_away in 1..=30 {
-    visit = Absence { from: on(1), to: on(days_away), reason: :other }
-    dated = text_for(Facts { ..facts, period: Period { month: april, absences: [visit] } })
-    undated = text_for(Facts { ..facts, period: Period { month: april, days_away } })
-    expect undated.contains(waiting_warning) == dated.contains("Waiting days among them")
-    expect not dated.contains(waiting_warning)
-  }
-}
-
-// The harm: the page blames a limit for a bill that it didn't change. This goes by the page alone.
-test "in a month wholly away, the page names a limit only if the bill was lowered" (facts: Facts) {
-  period = Period { month: facts.period.month, days_away: facts.period.days() }
-  page = text_for(Facts { ..facts, period })
-  paid = printed_total(page, "Amount due")
-  expected = if paid == facts.resident.rent {
-    "The price determined the fee: you were away all month, so only the rent is due."
-  } else if paid == facts.resident.rent + facts.rates.invoice_fee {
-    "The price determined the fee: you were away all month, so only the rent and the invoice fee "
-      + "are due."
-  } else {
-    "Your means determined the fee: it was reduced to what you can pay."
-  }
-
-  expect page.lines().filter(line => line.contains("determined")).join("\n") == expected
-}
-
-test "with only rent due, the page names a limit only if its share was lowered" (facts: Facts) {
-  for day in 1..=30 {
-    period = Period { month: april, moved_out: on(31, month: 3), room_cleared: on(day) }
-
-    page = text_for(Facts { ..facts, period })
-    paid = printed_total(page, "Amount due")
-    rent = facts.resident.rent * day / 30
-    expected = if paid == rent {
-      "The price determined the fee: only the rent is due."
-    } else if paid == rent + facts.rates.invoice_fee * day / 30 {
-      "The price determined the fee: only the rent and the invoice fee are due."
-    } else {
-      "Your means determined the fee: it was reduced to what you can pay."
-    }
-
-    expect page.lines().filter(line => line.contains("determined")).join("\n") == expected
-  }
 }

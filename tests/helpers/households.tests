@@ -86,7 +86,9 @@ pub fn Household.facts(self) -> Facts {
 
 pub fn Household.statement(self) -> fee.Statement { fee.calculate(@facts()) }
 
-pub fn Household.page(self) -> Text { wording.render(@statement()) }
+pub fn Household.page(self) -> Text { page_for(@facts()) }
+
+pub fn page_for(facts: Facts) -> Text { wording.render(fee.calculate(facts)) }
 
 // With the usual housing cost, this partner needs 13,500.
 pub fn partner_at_home(
