@@ -1,3 +1,5 @@
+import ./tests/helpers/samples { example_facts, valid }
+
 // Every name but the period's dates is here, and no two have the same value.
 const complete = """
   \{
@@ -291,4 +293,21 @@ test "days_away is refused along with an absence, even one in another month" {
   expect refusal_of_period("\"days_away\": 1, \"absences\": [{absence}]")
     == `"period": days_away can't be above zero along with absences`
   expect read_period(`"days_away": 1, "absences": []`).days_away == 1
+}
+
+test "any facts read back from JSON" (entered: Facts) {
+  expect from_json(json.encode(entered)) == entered
+}
+
+test "input that's cut short is refused" (position: u16) {
+  expect from_json(valid.bytes[..Int(position) % valid.size]) fails json.Error { .. }
+}
+
+test "a slip of one byte can change nothing but a number" (position: u16, byte: u8) {
+  at = Int(position) % example_facts.size
+  var damaged: List<u8> = copy example_facts
+  damaged[at] = byte
+
+  entered = from_json(damaged) catch _ { return }
+  expect byte.is_digit() or example_facts[at].is_digit() or entered == from_json(example_facts)
 }

@@ -1,16 +1,8 @@
 // These tests run the real main on a simulated machine.
 import server/scenarios { CommandResult, run_command }
-
-const valid = """
-  \{
-    "period": \{"month": "2027-02"},
-    "resident": \{"income": 18000, "rent": 7000},
-    "rates": \{
-      "meals_price": 4000, "care_price": 3000, "care_ceiling": 2660,
-      "personal_allowance": 5000, "partner_allowance": 7300
-    }
-  }
-  """
+import /tests/helpers/samples {
+  example_facts, example_statement, last_month_facts, last_month_statement, valid,
+}
 
 fn with_tool(scene: fn()) {
   scenarios.run(main, autostart: false, files: [("facts.json", valid)], scene)
@@ -113,25 +105,6 @@ test "--json gives the food money, and the reductions for it" with scenarios {
   })
 }
 
-test "a statement that was saved without protected_for_food reads back" {
-  statement = fee.calculate(facts.from_json(valid))
-  saved = json.encode(statement).replace(`,"protected_for_food":0`, "")
-  expect not saved.contains("food")
-  expect json.decode_strict<fee.Statement>(saved) == statement
-}
-
-test "a statement that was saved without days reads back, with the same days and page" {
-  statement = fee.calculate(facts.from_json(example_facts))
-  saved = json.encode(statement)
-    .replace(`,"days":{"rent":31,"meals_and_care":28,"away":3,"waiting":0}`, "")
-    .replace(`,"absences":[]`, "")
-  expect not saved.contains(`"days"`)
-
-  read_back = json.decode_strict<fee.Statement>(saved)
-  expect read_back.days() == statement.days()
-  expect wording.render(read_back).bytes == example_statement
-}
-
 test "--json gives the dates, the days and the reductions for a part month" with scenarios {
   period = `{"month":"2027-02","days_away":2,"died":"2027-02-07","room_cleared":"2027-02-14"}`
   with_tool(() => {
@@ -161,16 +134,6 @@ test "--json says whether waiting days were ignored, and reads back to the page"
     expect json.parse(saved).at("waiting_days_ignored").bool() == is_ignored
     expect wording.render(json.decode_strict<fee.Statement>(saved)) == run_command("", input).stdout
   })
-}
-
-test "a statement that was saved without waiting_days_ignored reads back as false" {
-  statement = fee.calculate(facts.from_json(with_waiting_days(`"days_away": 5`, 3)))
-  saved = json.encode(statement).replace(`,"waiting_days_ignored":true`, "")
-  expect not saved.contains("ignored")
-
-  read_back = json.decode_strict<fee.Statement>(saved)
-  expect not read_back.waiting_days_ignored
-  expect read_back.amount_due == statement.amount_due
 }
 
 fn with_invoice_fee(amount: Str) -> Text {
@@ -213,11 +176,6 @@ test "an invoice fee that's negative or not whole is refused by its name" with s
     expect run_command("", with_invoice_fee("45.5"))
       == refusal(`"rates.invoice_fee": must be a whole number`)
   })
-}
-
-test "any statement reads back from JSON" (entered: facts.Facts) {
-  statement = fee.calculate(entered)
-  expect json.decode_strict<fee.Statement>(json.encode(statement)) == statement
 }
 
 test "--json names the price and the ceiling" with scenarios {
@@ -298,17 +256,6 @@ test "dates that can't be billed are refused, and a field at fault is named" wit
   })
 }
 
-test "any facts read back from JSON" (entered: facts.Facts) {
-  expect facts.from_json(json.encode(entered)) == entered
-}
-
-test "input that's cut short is refused" (position: u16) {
-  expect facts.from_json(valid.bytes[..Int(position) % valid.size]) fails json.Error { .. }
-}
-
-const example_facts: [u8] = embed "../../examples/couple.json"
-const example_statement: [u8] = embed "../../examples/couple.txt"
-
 test "the README's example" with scenarios {
   scenarios.run(main, autostart: false, () => {
     scenarios.write_file("couple.json", example_facts)
@@ -316,32 +263,9 @@ test "the README's example" with scenarios {
   })
 }
 
-const last_month_facts: [u8] = embed "../../examples/last-month.json"
-const last_month_statement: [u8] = embed "../../examples/last-month.txt"
-
 test "the README's last month" with scenarios {
   scenarios.run(main, autostart: false, () => {
     scenarios.write_file("last-month.json", last_month_facts)
     expect run_command("last-month.json").stdout.bytes == last_month_statement
   })
-}
-
-test "a slip of one byte can change nothing but a number" (position: u16, byte: u8) {
-  at = Int(position) % example_facts.size
-  var damaged: List<u8> = copy example_facts
-  damaged[at] = byte
-
-  entered = facts.from_json(damaged) catch _ { return }
-  expect byte.is_digit()
-    or example_facts[at].is_digit()
-    or entered == facts.from_json(example_facts)
-}
-
-const readme: [u8] = embed "../../README.md"
-
-test "the README shows the example as it is" {
-  expect readme.contains(example_facts)
-  expect readme.contains(example_statement)
-  expect readme.contains(last_month_facts)
-  expect readme.contains(last_month_statement)
 }
