@@ -3,47 +3,91 @@ pub module
 
 import time
 import unicode
-import ./facts { Period }
+import ./facts { Days, Period }
 import ./fee { Item, Reason, Statement }
 import ./means { Calculation, PartnerBudget }
 
 type Row = List<Text>
 
+// Each part is whole lines, and is empty if it has nothing to say.
 pub fn render(statement: Statement) -> Text {
+  heading(statement)
+    + tables(statement)
+    + days_charged(statement)
+    + food_money(statement)
+    + explanation(statement)
+    + other_calculation(statement)
+    + warnings(statement)
+}
+
+fn heading(statement: Statement) -> Text {
+  period = statement.period
+  title = "Care home fee for {time.month_names[period.month.month - 1]} {period.month.year}"
+  days_away = statement.days().away
+  if days_away == 0 { return "{title}\n" }
+  "{title}, with {days_away} of {period.days()} days away\n"
+}
+
+// These are laid out as one table, so that all the amounts line up.
+fn tables(statement: Statement) -> Text {
   var rows = bill_rows(statement) + [Row()] + means_rows(statement)
-  calculation = statement.means.calculation
   if statement.means.partner_at_home is some(budget) {
-    rows += [Row()] + partner_rows(budget, calculation)
+    rows += [Row()] + partner_rows(budget, statement.means.calculation)
   }
 
-  days = statement.days()
-  var text =
-    "{heading(statement.period, days.away)}\n\n{unicode.format_table(rows, [:left, :right])}\n"
-  if is_part_month(statement.period) or days.waiting > 0 {
-    text.add("Days charged: {days.rent} for rent, {days.meals_and_care} for meals and care.\n")
-    if days.waiting > 0 { text.add("Waiting days among them: {days.waiting}.\n") }
+  "\n{unicode.format_table(rows, [:left, :right])}\n"
+}
+
+fn days_charged(statement: Statement) -> Text {
+  Days { rent, meals_and_care, waiting, .. } = statement.days()
+  if not is_part_month(statement.period) and waiting == 0 { return "" }
+
+  var text = "Days charged: {rent} for rent, {meals_and_care} for meals and care.\n"
+  if waiting > 0 { text.add("Waiting days among them: {waiting}.\n") }
+  text
+}
+
+fn food_money(statement: Statement) -> Text {
+  amount = statement.protected_for_food
+  if amount == 0 { return "" }
+
+  spent = if has_days_elsewhere(statement.period) { "spent elsewhere" } else { "away" }
+  "A further {kronor(amount)} is protected for food on the days {spent}.\n"
+}
+
+fn explanation(statement: Statement) -> Text {
+  is_only_rent = statement.days().meals_and_care == 0
+  what_is_due = if statement.due.for_invoice() > 0 {
+    "only the rent and the invoice fee are due"
+  } else {
+    "only the rent is due"
   }
 
-  food_money = statement.protected_for_food
-  if food_money > 0 {
-    spent = if has_days_elsewhere(statement.period) { "spent elsewhere" } else { "away" }
-    text.add("A further {kronor(food_money)} is protected for food on the days {spent}.\n")
+  sentence: Text = match statement.determined_by {
+    :price if is_only_rent and is_part_month(statement.period) =>
+      "The price determined the fee: {what_is_due}."
+    :price if is_only_rent =>
+      "The price determined the fee: you were away all month, so {what_is_due}."
+    :price => "The price determined the fee: it is within the ceiling and your means."
+    :ceiling => "The ceiling determined the fee: the price of care is above it."
+    :means => "Your means determined the fee: it was reduced to what you can pay."
   }
 
-  text.add("{explanation(statement)}\n")
-  if statement.due_by_other_calculation is some(amount) {
-    text.add("{other_calculation(calculation)}, the amount due would be {kronor(amount)}.\n")
-  }
+  sentence + "\n"
+}
 
-  text + warnings(statement)
+fn other_calculation(statement: Statement) -> Text {
+  amount = statement.due_by_other_calculation else return ""
+  with_other_income = other_calculation_words(statement.means.calculation)
+  "{with_other_income}, the amount due would be {kronor(amount)}.\n"
 }
 
 // What the figures leave uncovered, with a line for each.
 fn warnings(statement: Statement) -> Text {
   var text = ""
-  days = statement.period.days_of_rent_after_moving_out()
-  if days > 0 {
-    text.add("Days of rent after moving out: {days}. ")
+  days_of_rent = statement.period.days_of_rent_after_moving_out()
+  if days_of_rent > 0 {
+    text.add("Days of rent after moving out: {days_of_rent}. ")
     text.add("This statement doesn't allow for another home's bill for those days.\n")
   }
 
@@ -58,12 +102,6 @@ fn warnings(statement: Statement) -> Text {
   }
 
   text
-}
-
-fn heading(period: Period, days_away: Int) -> Text {
-  title = "Care home fee for {time.month_names[period.month.month - 1]} {period.month.year}"
-  if days_away == 0 { return title }
-  "{title}, with {days_away} of {period.days()} days away"
 }
 
 fn is_part_month(period: Period) -> Bool { period.days_living_there() < period.days() }
@@ -167,26 +205,7 @@ table income_label(calculation: Calculation) -> Str {
   :half_of_joint_income => "Half of your joint income"
 }
 
-table other_calculation(used: Calculation) -> Str {
+table other_calculation_words(used: Calculation) -> Str {
   :own_income           => "With half of your joint income counted"
   :half_of_joint_income => "With your own income counted"
-}
-
-fn explanation(statement: Statement) -> Text {
-  is_only_rent = statement.days().meals_and_care == 0
-  what_is_due = if statement.due.for_invoice() > 0 {
-    "only the rent and the invoice fee are due"
-  } else {
-    "only the rent is due"
-  }
-
-  match statement.determined_by {
-    :price if is_only_rent and is_part_month(statement.period) =>
-      "The price determined the fee: {what_is_due}."
-    :price if is_only_rent =>
-      "The price determined the fee: you were away all month, so {what_is_due}."
-    :price => "The price determined the fee: it is within the ceiling and your means."
-    :ceiling => "The ceiling determined the fee: the price of care is above it."
-    :means => "Your means determined the fee: it was reduced to what you can pay."
-  }
 }
