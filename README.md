@@ -1,29 +1,16 @@
 # Care home monthly fee
 
-A library, with a small command, that works out what a resident of a Swedish care home pays for
-rent, meals and care in one month, and says why. It:
+This program works out what a resident of a Swedish care home pays for rent, meals and care in one
+month, and says why. It's for residents and their relatives who want to understand the bill. You
+enter the income, the housing costs, the family and the municipality's rates, and get a statement of
+each charge, each reduction and the amount due. It's a library, with a small command that drives it.
 
-1. sets aside the personal allowance, other protected costs, and whatever a partner at home lacks.
-   Spouses get the better of two calculations: the resident's own income, or half of their joint one
-2. lowers the price of care to the ceiling
-3. reduces care, then meals, then rent, until the rest of the income covers the bill
-4. lowers each of those to its days' share, in a month of moving in, moving out or dying
-5. takes the days away off meals and care, apart from any waiting days
-6. reduces care, then meals, then rent again, if the resident would be short of money for food on
-   the days away, or before or after living at the home
-7. adds any fee for a paper invoice, as far as the resident can spare it.
+Municipalities differ in the details, so their decision may differ from this statement. Nothing has
+been compared with real decisions. [NOTES.md](NOTES.md) has the rules that this page leaves out.
 
-Municipalities differ in the details, so their decision may differ from this statement.
-[NOTES.md](NOTES.md) lists the choices made here.
+## How to get a statement
 
-## The command
-
-    stet build src/care-fee/main.stet -o tmp/care-fee
-    tmp/care-fee examples/couple.json
-
-It reads standard input if no file is named, and `--json` prints the statement for another program.
-It exits with 1 for a mistake in the facts, 2 for a wrong option or a file that can't be read, and
-3 if the output couldn't be written. The example's facts, whose rates are made up, are:
+Write the facts in a JSON file. This one is examples/couple.json, and its rates are made up.
 
 ```json
 {
@@ -43,6 +30,15 @@ It exits with 1 for a mistake in the facts, 2 for a wrong option or a file that 
   }
 }
 ```
+
+Then build the command in this folder, and give it the file.
+
+```sh
+stet build src/care-fee/main.stet -o tmp/care-fee
+tmp/care-fee examples/couple.json
+```
+
+It prints this page.
 
 ```text
 Care home fee for January 2027, with 3 of 31 days away
@@ -79,129 +75,75 @@ Your means determined the fee: it was reduced to what you can pay.
 With your own income counted, the amount due would be 12 995 kr.
 ```
 
-### A last month
+For an example with absences and a death, see [the facts](examples/last-month.json) and
+[the page](examples/last-month.txt) of a resident's last month.
 
-This resident was away for five days, later went to hospital, and died there on 20 April. The room
-was cleared a week after that.
+The command reads standard input if no file is named, and `--json` prints the statement for another
+program. It exits with 1 for a mistake in the facts, 2 for a wrong option or a file that can't be
+read, and 3 if the output couldn't be written.
 
-```json
-{
-  "period": {
-    "month": "2027-04",
-    "died": "2027-04-20",
-    "room_cleared": "2027-04-27",
-    "absences": [
-      {"from": "2027-04-02", "to": "2027-04-06", "reason": "other"},
-      {"from": "2027-04-14", "reason": "hospital"}
-    ]
-  },
-  "resident": {"income": 25000, "rent": 6800},
-  "rates": {
-    "meals_price": 4200,
-    "care_price": 3100,
-    "care_ceiling": 2660,
-    "personal_allowance": 4900,
-    "partner_allowance": 7300,
-    "food_allowance": 2400,
-    "waiting_days": 3
-  }
-}
-```
-
-```text
-Care home fee for April 2027, with 12 of 30 days away
-
-Charges
-  Rent                          6 800 kr
-  Meals                         4 200 kr
-  Care                          3 100 kr
-Reductions
-  Care, above the ceiling        -440 kr
-  Care, part of the month        -887 kr
-  Meals, part of the month     -1 400 kr
-  Rent, part of the month        -680 kr
-  Care, days away                -798 kr
-  Meals, days away             -1 260 kr
-Amount due                      8 635 kr
-
-Your means
-  Your income                  25 000 kr
-  Personal allowance           -4 900 kr
-Left for rent, meals and care  20 100 kr
-  Rent                         -6 800 kr
-  Meals                        -4 200 kr
-Left for care                   9 100 kr
-
-Days charged: 27 for rent, 11 for meals and care.
-Waiting days among them: 3.
-A further 960 kr is protected for food on the days away.
-The ceiling determined the fee: the price of care is above it.
-```
-
-With `--json`, `days` gives those counts as `rent`, `meals_and_care`, `away` and `waiting`, and a
-reduction for part of the month has the reason `part_month`.
-
-### The invoice fee
-
-An `invoice_fee` is listed last among the charges, as "Invoice fee", and is part of the amount due.
-The ceiling doesn't cover it, days away don't lower it, and it never changes what's due for rent,
-meals or care. It's lowered in two cases, so the statement may then be below the invoice:
-
-- It never takes the protected amounts or the food money. What doesn't fit is listed as a reduction.
-- In a month of moving in or out, it's the days' share of what a full month would bear. The days
-  start at `moved_in`, and after moving out they end with the rent. So if two homes charge rent for
-  the same days, their shares can add up to more than one fee.
-
-With `--json`, its item is `invoice_fee`, and `due` has that name too, even if all of it is waived.
-With a fee of 0, neither the page nor the JSON mentions it.
-
-### Warnings
-
-The page ends with a line for each of these that applies, in this order. None changes an amount,
-or what determined the fee.
-
-- **Rent after moving out.** One statement can't know another home's bill for the same days, and the
-  two together can take the protected amounts. So the page gives the number of the month's days of
-  rent after `moved_out`, whatever is due. Days after a death don't count.
-- **Too little income.** If the protected amounts in "Your means", with what's set aside there for a
-  partner, and the food money come to more than the income shown there, the page gives the
-  difference. Nothing is due then.
-- **Waiting days that weren't charged.** If `days_away` and `waiting_days` are both above zero, the
-  page says that no waiting days were charged. Enter the days as `absences` to have them counted.
-  With `--json`, `waiting_days_ignored` is true just then, and otherwise false.
-
-### What to enter
+## What to enter
 
 Amounts are whole kronor a month, from 0 and of up to 15 digits. Dates are like `2027-04-21`, are
-inclusive, and may lie outside the month. An unknown name is refused.
+inclusive, and may lie outside the month. The example has every name that's needed. Of the others,
+the dates and `absences` go in `period`, `former_home_cost` goes in `resident`, and
+`food_allowance`, `waiting_days` and `invoice_fee` go in `rates`.
 
-| Name | What to enter |
-|-|-|
-| `moved_in` | The first day living at the care home. The day of a move between homes belongs to the new home. Optional |
-| `moved_out` or `died` | The last day living there. In a move between homes, the old home's `moved_out` is the day before the move, or that day is charged twice. Optional |
-| `room_cleared` | The last day of rent. Optional, and otherwise the last day living there |
-| `absences` | A list, in any order, of whole days away: `from`, `to`, and a `reason` of `"hospital"` or `"other"`. Leave out `to` if one hasn't ended. Give the real start, even in an earlier month, and any earlier absence that it follows without a break. Optional |
-| `days_away` | In place of `absences`, the number of whole days away in that month. These have no waiting days. Optional |
-| `income` | Income after tax, including any housing supplement. For any month of rent after a death, enter the resident's last full month's income, even if it has stopped |
-| `former_home_cost` | What the resident still pays for a former home, unless it's the partner's `housing_cost`. Optional |
-| `extra_costs` | Lasting costs that the municipality accepts, for the resident or inside `at_home`. Optional |
-| `partner` | Left out for a single resident. `relation` is `"married"` or `"cohabiting"`, and `lives` is as above, or `"in_care"` |
-| `care_ceiling` | The highest care fee (*maxtaxa*) |
-| `personal_allowance` | What the resident keeps after rent, meals and care: the minimum amount (*minimibelopp*), less the part for food and anything else that the home provides |
-| `partner_allowance` | What a partner at home keeps after housing: the minimum amount for someone living alone |
-| `food_allowance` | The part of the minimum amount that's for food, which you left out of `personal_allowance`. Enter it for a whole month, however many days are away. Optional, but without it nothing is protected for food |
-| `waiting_days` | How many of the first days of an absence are still charged for, except in hospital, from 0 to 365. Optional, and otherwise 0 |
-| `invoice_fee` | Among the rates, what the municipality charges a month for a paper invoice, such as 45. Leave it out if the bill doesn't come on paper. Optional, and otherwise 0 |
+| Name | Needed | What to enter |
+|-|-|-|
+| `moved_in` | No | Enter the first day living at the care home. The day of a move between homes belongs to the new home. |
+| `moved_out` or `died` | No | Enter the last day living there. In a move between homes, the old home's `moved_out` is the day before the move, or that day is charged twice. |
+| `room_cleared` | No | Enter the last day of rent. Without it, the rent ends on the last day living there. |
+| `absences` | No | List the whole days away, in any order, each with `from`, `to` and a `reason` of `"hospital"` or `"other"`. Leave out `to` if one hasn't ended. Give the real start, even in an earlier month, and any earlier absence that it follows without a break. |
+| `days_away` | No | In place of `absences`, enter the number of whole days away in that month. These have no waiting days. |
+| `income` | Yes | Enter the income after tax, including any housing supplement. For any month of rent after a death, enter the resident's last full month's income, even if it has stopped. |
+| `former_home_cost` | No | Enter what the resident still pays for a former home, unless it's the partner's `housing_cost`. |
+| `extra_costs` | No | Enter the lasting costs that the municipality accepts, for the resident or inside `at_home`. |
+| `partner` | No | Leave it out for a single resident. `relation` is `"married"` or `"cohabiting"`, and `lives` is as in the example, or `"in_care"`. |
+| `care_ceiling` | Yes | Enter the highest care fee (*maxtaxa*). |
+| `personal_allowance` | Yes | Enter what the resident keeps after rent, meals and care. That's the minimum amount (*minimibelopp*), less the part for food and anything else that the home provides. |
+| `partner_allowance` | Yes | Enter what a partner at home keeps after housing. That's the minimum amount for someone living alone. |
+| `food_allowance` | No | Enter the part of the minimum amount that's for food, which you left out of `personal_allowance`. Give it for a whole month, however many days are away. Without it, nothing is protected for food. |
+| `waiting_days` | No | Enter how many of the first days of an absence are still charged for, except in hospital, from 0 to 365. Without it, there are none. |
+| `invoice_fee` | No | Enter what the municipality charges a month for a paper invoice, such as 45. Leave it out if the bill doesn't come on paper. |
 
-These are refused too, with the name of a field at fault:
+The facts are refused, with the name of a field at fault, if:
 
-- both `moved_out` and `died`, or either before `moved_in`
-- `room_cleared` without a last day living there, or before it
-- a month with no day of rent
-- an absence that ends before it starts, or two that share a day
-- `days_away` above the days living there in that month, or above zero along with an absence.
+- a name is unknown
+- both `moved_out` and `died` are given, or either is before `moved_in`
+- `room_cleared` is given without a last day living there, or is before it
+- the month has no day of rent
+- an absence ends before it starts, or two share a day
+- `days_away` is above the days living there in that month, or is above zero along with an absence.
 
-## The library
+## How the fee is worked out
+
+1. The personal allowance, the other protected costs and whatever a partner at home lacks are set
+   aside from the income. Spouses, but not cohabitants, get the better of two calculations, which
+   count the resident's own income or half of their joint one.
+2. The price of care is lowered to the ceiling.
+3. Care, then meals, then rent are reduced until the rest of the income covers a full month's bill.
+4. In a month of moving in, moving out or dying, each of them is lowered to its days' share.
+5. The days away are taken off meals and care, apart from any waiting days.
+6. Care, then meals, then rent are reduced again if the resident would be short of money for food on
+   the days away, or before moving in or after moving out. The amount for that is the food money.
+7. Any invoice fee is added, as far as the other charges, the protected amounts and the food money
+   leave enough. The ceiling, days away and a death don't lower it. In a month of moving in or out,
+   it's at most the days' share of what a full month would bear. Those days start at `moved_in`, and
+   after moving out they end with the rent. So the statement may be below the invoice.
+
+The page ends with each of these warnings that applies, in this order. None of them changes an
+amount, or what determined the fee.
+
+- **There's rent after moving out.** The page gives the number of the month's days of rent after
+  `moved_out`. One statement can't know another home's bill for the same days. The two together can
+  take the protected amounts, and their shares of the invoice fee can add up to more than one fee.
+- **The income is too little.** The page says by how much the protected amounts in "Your means" and
+  the food money are above the income that's shown there. Nothing is due then.
+- **No waiting days were charged.** The page says so if `days_away` and `waiting_days` are both
+  above zero. Enter the days as `absences` to have them counted.
+
+## How to use the library
 
 `fee.calculate` takes the `Facts` in facts.stet and returns a `Statement`, which
 `wording.render` puts into words. In your own project, run `stet add DIR local/fee`, where DIR is
@@ -241,13 +183,14 @@ The warnings come from `statement.period.days_of_rent_after_moving_out()` and
 
 ## What's proved
 
-These hold for the `Statement` that `fee.calculate` returns, whatever the facts. Most are stated in
-guarantees.stet and day_guarantees.stet.
-
-What's protected is proved for one statement at a time. If a resident moves between homes and pays
-rent to both for some days, the two bills together can take the protected amounts.
+These hold for the `Statement` that `fee.calculate` returns, whatever the facts. The promises are in
+guarantees/, with a file for each subject, and those on counting days are in day_guarantees.stet.
+The proofs say that the code follows the rules here and in NOTES.md, and not that a municipality
+does. The length of a month and the order of the days come from Stet's own library.
 
 **What's protected**
+
+This is proved for one statement at a time, and not for two homes' bills for the same days.
 
 - The care fee is never negative, and never above its price, the ceiling, or the income that's left
   after the protected amounts, rent and meals.
@@ -272,7 +215,7 @@ rent to both for some days, the two bills together can take the protected amount
 **The days**
 
 - Every count of days, whether for a charge, for waiting or for food money, is exactly what going
-  through the month a day at a time gives, by the rules in NOTES.md.
+  through the month a day at a time gives.
 - Adding a day to the absences never costs more, on any date and for either reason. Nor does a
   higher `days_away`.
 - Cutting an absence into touching pieces, or reordering the list, changes no amount.
@@ -316,17 +259,15 @@ These are about the figures behind the warnings. That the page prints them is on
 - `waiting_days_ignored` is true exactly when `days_away` and `waiting_days` are both above zero.
   What's due and what determined the fee are then the same as with no waiting days.
 
-These hold for the command, and are stated in src/care-fee/main.stet.
+**The command**
+
+These are stated in src/care-fee/main.stet.
 
 - It never panics, as long as the input fits in memory.
 - Each exit code is given exactly when its step fails: 2 for reading the options or the input, 1 for
   reading the facts from that input, and 3 for writing. 0 means that the output was written.
 - Unless it's asked for help, all that it prints on standard output is one statement for the facts
   that it read, as JSON with `--json` and otherwise in words.
-
-The proofs say that the code follows the rules in NOTES.md, and not that a municipality does.
-Nothing has been compared with real decisions. The length of a month and the order of the days come
-from Stet's own library.
 
 ## What's only tested
 
